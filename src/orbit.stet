@@ -1,0 +1,93 @@
+// The board, and how a probe moves on it.
+//
+// Four circular tracks go around Saturn, each cut into the same sectors. Enceladus has a lane of
+// its own between tracks 2 and 3, so no probe can park beside it: every visit is a flyby.
+
+pub const sector_count = 24
+pub const innermost_track = 1
+pub const outermost_track = 4
+pub const moon_speed = 3
+pub const full_tank = 8
+
+pub type Sector = Int where 0 <= it < sector_count
+pub type Track = Int where innermost_track <= it <= outermost_track
+pub type Fuel = Int where 0 <= it <= full_tank
+
+// The number of sectors that a probe covers in a turn.
+pub table speed(track: Track) -> Int {
+  1    => 6
+  2    => 4
+  3    => 2
+  else => 1
+}
+
+pub proof fn inner_orbits_run_faster(inner: Track, outer: Track) {
+  require inner < outer
+
+  claim speed(inner) > speed(outer) > 0
+}
+
+// The sector that's this far along the orbit, or back along it if the distance is negative.
+pub fn ahead(sector: Sector, distance: Int) -> Sector {
+  (sector + distance).floor_mod(sector_count)
+}
+
+pub data Place { track: Track, sector: Sector }
+
+// The plume reaches the track on each side of the moon.
+pub fn Place.is_in_plume(self, moon: Sector) -> Bool { @sector == moon and 2 <= @track <= 3 }
+
+// Saturn's radio noise drowns out the inner tracks. The window is two sectors wide, so that a probe
+// on track 3 can't jump over it.
+pub fn Place.is_in_window(self) -> Bool { @track >= 3 and @sector <= 1 }
+
+pub table Move | climb: Int | fuel: Int {
+  wait         | 0          | 0
+  down         | -1         | 1
+  up           | 1          | 1
+}
+
+// The fuel that it takes to make all of these moves.
+pub fn fuel_for(moves: [Move]) -> Int { moves.count(move => move != :wait) }
+
+pub type Refusal = no_fuel | no_lower_track | no_higher_track
+
+pub data Probe { place: Place, fuel: Fuel }
+
+// Says why the probe can't make this move, or returns none if it can.
+pub fn Probe.refusal(self, move: Move) -> Refusal? {
+  claim (result is none)
+    == (move == :wait
+      or (@fuel > 0 and innermost_track <= @place.track + move.climb <= outermost_track))
+
+  if move.fuel > @fuel { return :no_fuel }
+  if move == :down and @place.track == innermost_track { return :no_lower_track }
+  if move == :up and @place.track == outermost_track { return :no_higher_track }
+  none
+}
+
+// The probe one turn later. It changes track first, and then travels at the new track's speed.
+pub fn Probe.after(self, move: Move) -> Probe {
+  require @refusal(move) is none
+
+  claim 0 <= result.fuel <= @fuel
+  claim result.fuel == if result.place.track == @place.track { @fuel } else { @fuel - 1 }
+  claim (result.place.track == @place.track) == (move == :wait)
+
+  track = @place.track + move.climb
+  Probe {
+    place: Place { track, sector: ahead(@place.sector, speed(track)) },
+    fuel: @fuel - move.fuel,
+  }
+}
+
+// Says why the probe can't make all of these moves in a row, or returns none if it can.
+pub fn Probe.course_refusal(self, moves: [Move]) -> Refusal? {
+  var probe = self
+  for move in moves {
+    if probe.refusal(move) is some(reason) { return reason }
+    probe = probe.after(move)
+  }
+
+  none
+}
