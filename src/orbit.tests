@@ -1,6 +1,4 @@
-fn probe_at(track: Track, sector: Sector, fuel: Fuel) -> Probe {
-  Probe { place: Place { track, sector }, fuel }
-}
+import ./fixtures { probe_at }
 
 test "a probe travels at the speed of the track that it ends on" {
   expect probe_at(3, 10, 5).after(:wait) == probe_at(3, 12, 5)

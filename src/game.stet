@@ -1,0 +1,102 @@
+// The state of a game, and the one function that plays a turn of it.
+import arrays
+import random
+import ./orbit { Move, Place, Probe, Sector }
+import ./plume { Eruption, Turn, last_turn }
+import ./record { Record, Sample, Team, team_count }
+
+// One move for each team, in the order of Team.all.
+pub type Orders = [Move; team_count]
+
+pub const all_wait: Orders = [:wait, :wait, :wait]
+
+pub type Game {
+  pub readonly turn: Turn,
+  pub readonly moon: Sector,
+  pub readonly probes: [Probe; team_count],
+  pub readonly eruptions: List<Eruption>,
+  pub readonly record: Record,
+}
+
+pub fn Game.new(moon: Sector, probes: [Probe; team_count], take eruptions: List<Eruption>) -> Game {
+  Game { turn: 0, moon, probes, eruptions, record: Record.new() }
+}
+
+// Everyone starts behind the moon, on a track that's too slow to catch it.
+pub fn Game.from_seed(seed: Int) -> Game {
+  var rng = random.new(seed), gaps = [3, 4, 5]
+  moon = rng.below(orbit.sector_count)
+  rng.shuffle(edit gaps)
+  probes = arrays.map(gaps, gap => Probe {
+    place: Place { track: 3, sector: orbit.ahead(moon, -gap) },
+    fuel: orbit.full_tank,
+  })
+
+  Game.new(moon, probes, plume.schedule(edit rng))
+}
+
+pub fn Game.probe(self, team: Team) -> Probe { @probes[Int(team)] }
+
+pub fn Game.is_over(self) -> Bool {
+  @turn == last_turn or @eruptions.all(eruption => @record.is_credited(eruption.discovery))
+}
+
+// The game one turn later. Everyone moves at once, and then collects or transmits where they stop.
+pub fn Game.next(self, orders: Orders) -> Game {
+  require not @is_over()
+  require every i in 0..team_count { @probes[i].refusal(orders[i]) is none }
+
+  claim result.turn == @turn + 1 and result.moon == orbit.ahead(@moon, orbit.moon_speed)
+  claim result.eruptions == @eruptions
+
+  // Only a probe's own move affects its place and its fuel.
+  claim every i in 0..team_count { result.probes[i] == @probes[i].after(orders[i]) }
+  claim every i in 0..team_count { 0 <= result.probes[i].fuel <= @probes[i].fuel }
+  claim result.record.firsts.starts_with(@record.firsts)
+
+  // A new credit goes to a probe that's in the window, on this turn.
+  claim every first in result.record.firsts {
+    @record.firsts.has(first)
+      or (first.reported == result.turn and result.probe(first.sample.team).place.is_in_window())
+  }
+
+  // A probe that reaches the window with a sample leaves nothing for a later one to claim.
+  claim every sample in result.record.samples {
+    if sample.turn < result.turn and result.probe(sample.team).place.is_in_window() {
+      result.record.is_credited(sample.discovery)
+    }
+  }
+
+  var game = self
+  game.turn += 1
+  game.moon = orbit.ahead(@moon, orbit.moon_speed)
+  for i in 0..team_count { game.probes[i] = @probes[i].after(orders[i]) }
+
+  for sample in game.samples_in_reach() { game.record.collect(sample) }
+  senders = Team.all.filter(team => game.probe(team).place.is_in_window())
+  game.record.transmit(senders, game.turn)
+  game
+}
+
+// The team with fewer points comes first, which decides a dead heat in its favor.
+fn Game.samples_in_reach(self) -> List<Sample> {
+  var samples = List<Sample>()
+  for team in Team.all.sorted_by(team => @record.points(team)) {
+    place = @probe(team).place
+    if not place.is_in_plume(@moon) { continue }
+    for eruption in @eruptions {
+      if eruption.reaches(place.track, @turn) {
+        samples.push(Sample { team, discovery: eruption.discovery, turn: @turn })
+      }
+    }
+  }
+
+  samples
+}
+
+// The teams with the most points and, among those, the most fuel left.
+pub fn Game.leaders(self) -> List<Team> {
+  Team.all.filter(team => Team.all.all(other => @standing(other) <= @standing(team)))
+}
+
+pub fn Game.standing(self, team: Team) -> (Int, Int) { (@record.points(team), @probe(team).fuel) }
