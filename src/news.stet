@@ -1,0 +1,87 @@
+// What happened on a turn, and how it's told.
+import ./game { Game }
+import ./plume { Discovery, Side }
+import ./record { Team }
+
+pub type Event =
+  | flyby(team: Team, side: Side, collected: List<Discovery>)
+  | first(team: Team, discovery: Discovery, scooped: List<Team>)
+  | empty_window(team: Team)  // The probe is in the window, with nothing new to report.
+
+// The events of the turn that led to this state.
+pub fn events(state: Game) -> List<Event> {
+  var found = List<Event>()
+  for team in Team.all {
+    place = state.probe(team).place
+    if place.is_in_plume(state.moon) {
+      side = if place.track == Side.inner.track { Side.inner } else { Side.outer }
+      fresh =
+        state.record.samples.filter(sample => sample.team == team and sample.turn == state.turn)
+      found.push(:flyby(team, side, fresh.map(sample => sample.discovery)))
+    }
+
+    reports = state.record.firsts.filter(
+      first => first.sample.team == team and first.reported == state.turn
+    )
+    for report in reports {
+      discovery = report.sample.discovery
+      scooped = Team.all.filter(
+        other => other != team and state.record.sample_of(other, discovery) is not none
+      )
+      found.push(:first(team, discovery, scooped))
+    }
+
+    if place.is_in_window() and reports.is_empty() { found.push(:empty_window(team)) }
+  }
+
+  found
+}
+
+// A rival's empty-handed passes would only bury the events that matter to the player.
+fn Event.is_worth_telling(self) -> Bool {
+  match self {
+    :flyby(team, _, collected) => team == :petrel or not collected.is_empty()
+    :first(_, _, _) => true
+    :empty_window(team) => team == :petrel
+  }
+}
+
+fn Event.sentence(self) -> Text {
+  match self {
+    :flyby(team, side, collected) => {
+      haul = if collected.is_empty() {
+        "nothing new"
+      } else {
+        listed(collected.map(each => each.name))
+      }
+
+      "{team.title} crosses the {side.name} plume and collects {haul}."
+    }
+    :first(team, discovery, scooped) => {
+      losers = if scooped.is_empty() {
+        ""
+      } else {
+        ", ahead of {listed(scooped.map(other => other.title))}"
+      }
+
+      "{team.title} is FIRST to report {discovery.name} (+{discovery.points}){losers}."
+    }
+    :empty_window(team) => "{team.title} is in the window, with nothing new to report."
+  }
+}
+
+// One line for each event of the turn that led to this state.
+pub fn lines(state: Game) -> List<Text> {
+  events(state)
+    .filter(event => event.is_worth_telling())
+    .map(event => "  Turn {state.turn}: {event.sentence()}")
+}
+
+// Joins the words as in "a, b and c".
+pub fn listed(words: [Str]) -> Text {
+  match words {
+    [] => ""
+    [only] => only
+    [.., last] => "{words[..words.size - 1].join(", ")} and {last}"
+  }
+}

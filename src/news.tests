@@ -1,0 +1,23 @@
+import ./fixtures { coast, eruption, probe_at }
+
+fn race() -> Game {
+  probes = [probe_at(3, 5, 0), probe_at(3, 4, 0), probe_at(2, 18, 0)]
+  Game.new(0, probes, [eruption(:silica, :outer, 1, 9), eruption(:salt, :outer, 5, 5)])
+}
+
+test "the news tells of samples, firsts and who was beaten" {
+  expect lines(coast(race(), 3)).is_empty()
+  expect lines(coast(race(), 5))
+    == ["  Turn 5: Petrel crosses the outer plume and collects silica and salt."]
+  expect lines(coast(race(), 10)) == [
+    "  Turn 10: Petrel is FIRST to report salt (+2).",
+    "  Turn 10: Skua is FIRST to report silica (+3), ahead of Petrel.",
+  ]
+}
+
+test "a rival's empty flyby is an event, but isn't told" {
+  expect events(coast(race(), 6)) == [:flyby(:fulmar, :inner, [])]
+  expect lines(coast(race(), 6)).is_empty()
+}
+
+expect listed(["a", "b", "c"]) == "a, b and c"
