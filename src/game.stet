@@ -41,6 +41,13 @@ pub fn Game.is_over(self) -> Bool {
   @turn == last_turn or @eruptions.all(eruption => @record.is_credited(eruption.discovery))
 }
 
+// The eruptions that haven't been credited, and will be in the spray on some later turn.
+pub fn Game.open_eruptions(self) -> List<Eruption> {
+  @eruptions.filter(
+    eruption => eruption.through > @turn and not @record.is_credited(eruption.discovery)
+  )
+}
+
 // The game one turn later. Everyone moves at once, and then collects or transmits where they stop.
 pub fn Game.next(self, orders: Orders) -> Game {
   require not @is_over()

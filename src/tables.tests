@@ -1,0 +1,45 @@
+import ./fixtures { bystander, coast, eruption, probe_at }
+
+fn race() -> Game {
+  Game.new(
+    0,
+    [probe_at(3, 5, 2), probe_at(3, 4, 0), bystander()],
+    [eruption(:silica, :outer, 1, 9), eruption(:phosphate, :inner, 12, 16)],
+  )
+}
+
+test "the teams' table shows only samples that could still score" {
+  expect teams(coast(race(), 5))[1] == "  Petrel (you)       0     2  silica"
+  expect teams(coast(race(), 10)) == [
+    "  Probe         Points  Fuel  Carrying",
+    "  Petrel (you)       0     2  -",
+    "  Skua               3     0  -",
+    "  Fulmar             0     0  -",
+  ]
+}
+
+test "the spray lists what can still be collected" {
+  expect spray(coast(race(), 1), 5) == [
+    "  Discovery  Points  Where    Turns",
+    "  silica          3  track 3  1-9    erupting now",
+    "  phosphate       6  track 2  12-16",
+  ]
+  expect spray(race(), 1).size == 2
+  expect spray(coast(race(), 15), 5).size == 2
+  expect spray(coast(race(), 16), 5) == ["  There's nothing more to collect."]
+}
+
+test "the record names each first" {
+  expect firsts(race()) == ["Record of firsts: nothing has been reported."]
+  expect firsts(coast(race(), 10)) == [
+    "Record of firsts",
+    "  Turn  Probe  Discovery  Points  What it shows",
+    "    10  Skua   silica          3  there are hot vents on the sea floor",
+  ]
+}
+
+test "the verdict goes by points, and then by fuel" {
+  expect verdict(coast(race(), 10)) == "Skua wins with 3 points."
+  expect verdict(race()) == "You win with 0 points and the most fuel left."
+  expect verdict(Game.from_seed(1)) == "Petrel, Skua and Fulmar tie with 0 points."
+}
