@@ -74,7 +74,7 @@ pub fn Game.next(self, orders: Orders) -> Game {
     }
   }
 
-  var game = self
+  var game = copy self
   game.turn += 1
   game.moon = orbit.ahead(@moon, orbit.moon_speed)
   for i in 0..team_count { game.probes[i] = @probes[i].after(orders[i]) }

@@ -1,0 +1,15 @@
+test "moves can be chained, shortened and typed in any case" {
+  expect parse("down") == :fly([:down])
+  expect parse("  D w 3 Up wait u ") == :fly([:down, :wait, :wait, :wait, :up, :wait, :up])
+  expect parse("wait 48") == :fly(List.filled(48, Move.wait))
+  expect parse("") == :board
+  expect parse("FIRSTS") == :firsts
+}
+
+test "a wait has to be a number of turns that a game can have" {
+  expect parse("wait {each("0", "-1", "49", "1.5", "99999999999999999999")}") fails :bad_wait
+}
+
+test "a line with any unknown word is refused whole" {
+  expect parse(each("sideways", "down 2", "up up away", "quit now", "3")) fails :unknown_word
+}

@@ -1,0 +1,104 @@
+// Answers each line that the player types with the lines to print.
+import ./board
+import ./command { Mistake }
+import ./game { Game }
+import ./news
+import ./orbit { Move, Refusal }
+import ./plume { discovery_count, last_turn }
+import ./tables
+
+// How many discoveries are listed under the board.
+const upcoming_count = 4
+
+const rules = """
+  You fly Petrel (P). Skua (S) and Fulmar (F) are after the same discoveries.
+
+  1. COLLECT: end a turn in the plume (*) beside Enceladus (E), on the track
+     where a discovery is erupting.
+  2. REPORT: end a later turn in the window (=). Only the first report scores.
+
+  Inner tracks run faster, so to catch the moon, drop down and wait. A change of
+  track costs 1 fuel, and there's no more to be had. The most points win.
+  """
+
+const commands = """
+  down, up        change track, for 1 fuel and one turn (d, u)
+  wait [N]        coast for one turn, or N (w). Moves chain: down wait 3 up
+  spray           list every discovery that's still to be collected (s)
+  firsts          show the record of firsts
+  board           show the board again (b, or an empty line)
+  help, quit      (h, q)
+  """
+
+pub type Session { state: Game, has_quit: Bool = false }
+
+pub fn Session.new(take state: Game) -> Session { Session { state } }
+
+pub fn Session.is_finished(self) -> Bool { @has_quit or @state.is_over() }
+
+pub fn Session.greeting(self) -> List<Text> { help() + @overview() }
+
+pub fn Session.prompt(self) -> Text {
+  "Your move for turn {@state.turn + 1}? (down, up, wait, help)"
+}
+
+pub fn Session.respond(edit self, line: Str) -> List<Text> {
+  require not @is_finished()
+
+  request = command.parse(line) catch mistake { return [correction(mistake)] }
+  match request {
+    :fly(moves) => @fly(moves)
+    :board => @overview()
+    :spray => tables.spray(@state, discovery_count)
+    :firsts => tables.firsts(@state)
+    :help => help()
+    :quit => @quit()
+  }
+}
+
+pub fn Session.quit(edit self) -> List<Text> {
+  @has_quit = true
+  ["", "You leave after turn {@state.turn} of {last_turn}."] + @results()
+}
+
+// Makes all of the moves, or none of them. Any that would come after the end aren't played.
+fn Session.fly(edit self, moves: [Move]) -> List<Text> {
+  if @state.probe(:petrel).course_refusal(moves) is some(reason) { return [objection(reason)] }
+
+  var lines = List<Text>()
+  for move in moves {
+    @state = @state.next([move, :wait, :wait])
+    lines.append(news.lines(@state))
+    if @state.is_over() {
+      return lines + ["", "The mission is over."] + @results() + ["", tables.verdict(@state)]
+    }
+  }
+
+  lines + @overview()
+}
+
+fn Session.overview(self) -> List<Text> {
+  title = if @state.turn == 0 { "At the start" } else { "After turn {@state.turn} of {last_turn}" }
+  var lines: List<Text> = ["", title]
+  lines.append(board.strip(@state))
+  lines.append([""] + tables.teams(@state))
+  lines.append([""] + tables.spray(@state, upcoming_count))
+  lines
+}
+
+fn Session.results(self) -> List<Text> { tables.firsts(@state) + [""] + tables.teams(@state) }
+
+fn help() -> List<Text> { "{rules}\n\n{commands}".lines().map(line => "{line}") }
+
+fn correction(mistake: Mistake) -> Text {
+  match mistake {
+    :unknown_word => "That isn't a command. Type help for the list."
+    :bad_wait => "A wait can be from 1 to {last_turn} turns."
+  }
+}
+
+table objection(reason: Refusal) -> Str {
+  :no_fuel         => "You haven't enough fuel for that."
+  :no_lower_track  => "That would take you below track 1."
+  :no_higher_track => "That would take you above track 4."
+}

@@ -1,0 +1,39 @@
+import ./fixtures { bystander, eruption, probe_at }
+
+fn alone(fuel: orbit.Fuel) -> Session {
+  probes = [probe_at(3, 4, fuel), bystander(), bystander()]
+  Session.new(Game.new(0, probes, [eruption(:silica, :outer, 1, 9)]))
+}
+
+test "a line that can't be flown to its end changes nothing" {
+  var session = alone(2)
+  expect session.respond("down wait up up") == ["You haven't enough fuel for that."]
+  expect session.respond("wait up dwon") == ["That isn't a command. Type help for the list."]
+  expect session.respond("wait 0") == ["A wait can be from 1 to 48 turns."]
+  expect session == alone(2)
+
+  session = alone(8)
+  expect session.respond("up up") == ["That would take you above track 4."]
+  expect session.respond("down down down") == ["That would take you below track 1."]
+  expect session == alone(8)
+}
+
+test "looking takes no turn" {
+  var session = alone(2)
+  expect not session.respond(each("", "board", "spray", "firsts", "help")).is_empty()
+  expect session == alone(2)
+}
+
+test "the game ends with the last credit, even partway through a line" {
+  var session = alone(0)
+  lines = session.respond("wait 30")
+  expect lines[0] == "  Turn 4: Petrel crosses the outer plume and collects silica."
+  expect lines[1] == "  Turn 10: Petrel is FIRST to report silica (+3)."
+  expect lines.last() == "You win with 3 points."
+  expect session.is_finished() and session.state.turn == 10
+}
+
+test "any line gets an answer" (line: Text) {
+  var session = alone(2)
+  expect not session.respond(line).is_empty()
+}
