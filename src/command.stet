@@ -2,7 +2,7 @@
 import ./orbit { Move }
 import ./plume { last_turn }
 
-pub type Command = fly(List<Move>) | board | spray | firsts | help | quit
+pub type Command = fly(List<Move>) | forecast(List<Move>) | board | spray | firsts | help | quit
 
 pub type Mistake = unknown_word | bad_wait
 
@@ -12,6 +12,7 @@ pub fn parse(line: Str) -> Command {
   words = lowered.words().list()
   match words {
     [] | ["board" | "b"] => :board
+    ["forecast" | "f", ..] => :forecast(parse_moves(words[1..]))
     ["spray" | "s"] => :spray
     ["firsts"] => :firsts
     ["help" | "h" | "?"] => :help

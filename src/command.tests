@@ -6,6 +6,12 @@ test "moves can be chained, shortened and typed in any case" {
   expect parse("FIRSTS") == :firsts
 }
 
+test "a forecast may be for some moves" {
+  expect parse("forecast") == :forecast([])
+  expect parse("f down wait 2") == :forecast([:down, :wait, :wait])
+  expect parse("forecast salt") fails :unknown_word
+}
+
 test "a wait has to be a number of turns that a game can have" {
   expect parse("wait {each("0", "-1", "49", "1.5", "99999999999999999999")}") fails :bad_wait
 }

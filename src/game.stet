@@ -48,10 +48,13 @@ pub fn Game.open_eruptions(self) -> List<Eruption> {
   )
 }
 
+pub fn Game.allows(self, orders: Orders) -> Bool {
+  not @is_over() and Team.all.all(team => @probe(team).refusal(orders[Int(team)]) is none)
+}
+
 // The game one turn later. Everyone moves at once, and then collects or transmits where they stop.
 pub fn Game.next(self, orders: Orders) -> Game {
-  require not @is_over()
-  require every i in 0..team_count { @probes[i].refusal(orders[i]) is none }
+  require @allows(orders)
 
   claim result.turn == @turn + 1 and result.moon == orbit.ahead(@moon, orbit.moon_speed)
   claim result.eruptions == @eruptions

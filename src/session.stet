@@ -1,6 +1,7 @@
 // Answers each line that the player types with the lines to print.
 import ./board
 import ./command { Mistake }
+import ./forecast
 import ./game { Game }
 import ./news
 import ./orbit { Move, Refusal }
@@ -22,12 +23,13 @@ const rules = """
   """
 
 const commands = """
-  down, up        change track, for 1 fuel and one turn (d, u)
-  wait [N]        coast for one turn, or N (w). Moves chain: down wait 3 up
-  spray           list every discovery that's still to be collected (s)
-  firsts          show the record of firsts
-  board           show the board again (b, or an empty line)
-  help, quit      (h, q)
+  down, up          change track, for 1 fuel and one turn (d, u)
+  wait [N]          coast for one turn, or N (w). Moves chain: down wait 3 up
+  forecast [MOVES]  see the encounters ahead, or try moves out for free (f)
+  spray             list every discovery that's still to be collected (s)
+  firsts            show the record of firsts
+  board             show the board again (b, or an empty line)
+  help, quit        (h, q)
   """
 
 pub type Session { state: Game, has_quit: Bool = false }
@@ -39,7 +41,7 @@ pub fn Session.is_finished(self) -> Bool { @has_quit or @state.is_over() }
 pub fn Session.greeting(self) -> List<Text> { help() + @overview() }
 
 pub fn Session.prompt(self) -> Text {
-  "Your move for turn {@state.turn + 1}? (down, up, wait, help)"
+  "Your move for turn {@state.turn + 1}? (down, up, wait, forecast, help)"
 }
 
 pub fn Session.respond(edit self, line: Str) -> List<Text> {
@@ -48,6 +50,7 @@ pub fn Session.respond(edit self, line: Str) -> List<Text> {
   request = command.parse(line) catch mistake { return [correction(mistake)] }
   match request {
     :fly(moves) => @fly(moves)
+    :forecast(moves) => @forecast(moves)
     :board => @overview()
     :spray => tables.spray(@state, discovery_count)
     :firsts => tables.firsts(@state)
@@ -77,12 +80,19 @@ fn Session.fly(edit self, moves: [Move]) -> List<Text> {
   lines + @overview()
 }
 
+fn Session.forecast(self, moves: [Move]) -> List<Text> {
+  if @state.probe(:petrel).course_refusal(moves) is some(reason) { return [objection(reason)] }
+
+  forecast.lines(@state, moves)
+}
+
 fn Session.overview(self) -> List<Text> {
   title = if @state.turn == 0 { "At the start" } else { "After turn {@state.turn} of {last_turn}" }
   var lines: List<Text> = ["", title]
   lines.append(board.strip(@state))
   lines.append([""] + tables.teams(@state))
   lines.append([""] + tables.spray(@state, upcoming_count))
+  lines.append(["", forecast.summary(@state)])
   lines
 }
 

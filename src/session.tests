@@ -8,6 +8,7 @@ fn alone(fuel: orbit.Fuel) -> Session {
 test "a line that can't be flown to its end changes nothing" {
   var session = alone(2)
   expect session.respond("down wait up up") == ["You haven't enough fuel for that."]
+  expect session.respond("forecast down up up") == ["You haven't enough fuel for that."]
   expect session.respond("wait up dwon") == ["That isn't a command. Type help for the list."]
   expect session.respond("wait 0") == ["A wait can be from 1 to 48 turns."]
   expect session == alone(2)
@@ -20,7 +21,8 @@ test "a line that can't be flown to its end changes nothing" {
 
 test "looking takes no turn" {
   var session = alone(2)
-  expect not session.respond(each("", "board", "spray", "firsts", "help")).is_empty()
+  expect not session.respond(each("", "board", "spray", "firsts", "help", "forecast down up"))
+    .is_empty()
   expect session == alone(2)
 }
 

@@ -1,0 +1,80 @@
+// Looks ahead by playing the game's own turns on a copy, so that a forecast has no second set of
+// rules that could drift from the real ones.
+import ./game { Game, Orders }
+import ./news
+import ./orbit { Move }
+import ./record { team_count }
+
+// The moves that each team will make, in the order of Team.all. After its last, a probe coasts.
+pub type Courses = [List<Move>; team_count]
+
+pub fn orders_at(courses: Courses, step: Size) -> Orders {
+  [
+    courses[0].get(step) else :wait,
+    courses[1].get(step) else :wait,
+    courses[2].get(step) else :wait,
+  ]
+}
+
+// Every state from this one to the end of the game, if the probes fly these courses.
+pub fn future(start: Game, courses: Courses) -> List<Game> {
+  claim result.size > 0 and result[0] == start and result[result.size - 1].is_over()
+  claim every k in 0..result.size { result[k].turn == start.turn + k }
+  claim every k in 0..result.size - 1 {
+    result[k].allows(orders_at(courses, k))
+      and result[k + 1] == result[k].next(orders_at(courses, k))
+  }
+
+  var states: List<Game> = [start]
+  while not states[states.size - 1].is_over() {
+    step = states.size - 1
+    states.push(states[step].next(orders_at(courses, step)))
+  }
+
+  states
+}
+
+// The future if the player makes these moves, and nobody changes orbit otherwise.
+pub fn outlook(start: Game, moves: [Move]) -> List<Game> { future(start, [moves, [], []]) }
+
+// Plays this many turns in which nobody changes orbit, and returns true if the forecast that was
+// made at the start has the same turn, with the same events. It's here to be proved.
+pub fn comes_true(start: Game, turns: Size) -> Bool {
+  claim result
+
+  foretold = outlook(start, [])
+  var state = start
+  for step in 0..turns {
+    invariant step < foretold.size and state == foretold[step]
+
+    if state.is_over() { return step == foretold.size - 1 }
+    state = state.next(game.all_wait)
+  }
+
+  turns < foretold.size
+    and state.turn == foretold[turns].turn
+    and news.events(state) == news.events(foretold[turns])
+}
+
+pub fn lines(start: Game, moves: [Move]) -> List<Text> {
+  heading = if moves.has(:up) or moves.has(:down) {
+    "Forecast, if you fly that and nobody else changes orbit"
+  } else {
+    "Forecast, if nobody changes orbit"
+  }
+
+  encounters = outlook(start, moves)[1..].flat_map(state => news.lines(state))
+  if encounters.is_empty() { ["{heading}: no encounters."] } else { [heading] + encounters }
+}
+
+// The player's next flyby and next window, in one line.
+pub fn summary(start: Game) -> Text {
+  states = outlook(start, [])
+  flyby = states[1..].first_where(state => state.probe(:petrel).place.is_in_plume(state.moon))
+  window = states[1..].first_where(state => state.probe(:petrel).place.is_in_window())
+  "If you coast: next plume {when(flyby?.turn)}, next window {when(window?.turn)}."
+}
+
+fn when(turn: Int?) -> Text {
+  if turn is some(number) { "on turn {number}" } else { "never" }
+}

@@ -1,0 +1,55 @@
+import ./fixtures { bystander, coast, eruption, play, probe_at }
+import ./orbit { Place }
+
+fn race() -> Game {
+  probes = [probe_at(3, 5, 2), probe_at(3, 4, 0), bystander()]
+  Game.new(0, probes, [eruption(:silica, :outer, 1, 9)])
+}
+
+test "the forecast shows who would win a race, and how a burn would change that" {
+  expect lines(coast(race(), 3), []) == [
+    "Forecast, if nobody changes orbit",
+    "  Turn 4: Skua crosses the outer plume and collects silica.",
+    "  Turn 5: Petrel crosses the outer plume and collects silica.",
+    "  Turn 10: Petrel is in the window, with nothing new to report.",
+    "  Turn 10: Skua is FIRST to report silica (+3), ahead of Petrel.",
+  ]
+  expect lines(coast(race(), 5), [:down, :wait, :up]) == [
+    "Forecast, if you fly that and nobody else changes orbit",
+    "  Turn 8: Petrel is FIRST to report silica (+3), ahead of Skua.",
+  ]
+}
+
+test "the innermost track has no encounters" {
+  lost = Game.new(0, [bystander(), bystander(), bystander()], [eruption(:salt, :inner, 1, 9)])
+  expect lines(lost, []) == ["Forecast, if nobody changes orbit: no encounters."]
+  expect summary(lost) == "If you coast: next plume never, next window never."
+}
+
+test "the summary names the turns that plain arithmetic gives" (place: Place) {
+  probes = [probe_at(place.track, place.sector, 0), bystander(), bystander()]
+  start = Game.new(5, probes, [eruption(:salt, :inner, 0, 0)])
+  speed = [6, 4, 2, 1][place.track - 1]
+  var flyby = "never", window = "never"
+  for turn in reverse 1..49 {
+    sector = (place.sector + speed * turn) % 24
+    if place.track is 2 | 3 and sector == (5 + 3 * turn) % 24 { flyby = "on turn {turn}" }
+    if place.track is 3 | 4 and sector is 0 | 1 { window = "on turn {turn}" }
+  }
+
+  expect summary(start) == "If you coast: next plume {flyby}, next window {window}."
+}
+
+test "the forecast's lines are the news that follows, word for word" (
+  seed: u16,
+  opening: List<Orders>,
+) {
+  var state = play(Game.from_seed(seed), opening), told = List<Text>()
+  foretold = lines(state, [])
+  while not state.is_over() {
+    state = state.next(game.all_wait)
+    told.append(news.lines(state))
+  }
+
+  expect foretold[1..] == told
+}
