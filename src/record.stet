@@ -13,6 +13,9 @@ pub table Team | title: Str | mark: Str {
 pub data Sample { team: Team, discovery: Discovery, turn: Turn }
 pub data First { sample: Sample, reported: Turn }
 
+// Of two reports of one discovery, the one with the smaller timing gets the credit.
+pub fn First.timing(self) -> (Int, Int) { (@reported, @sample.turn) }
+
 // Both lists are in order of time.
 pub type Record { pub readonly samples: List<Sample>, pub readonly firsts: List<First> }
   // Each discovery is credited once.

@@ -1,0 +1,133 @@
+// Searches the moves that one probe could make, many turns ahead, for those that end in a report.
+import ./game { Game }
+import ./orbit { Move, Place, Probe, Sector, fuel_for }
+import ./plume { Discovery, Eruption, Turn, last_turn }
+import ./record { First, Sample, Team }
+
+// What a search is looking for. It ignores every other discovery.
+pub data Mission {
+  team: Team,
+  eruptions: List<Eruption>,
+  // The reports that other probes are expected to make. A sample that can't beat them is dropped.
+  competition: List<First> = [],
+}
+
+// A probe as it would be after some moves.
+pub data Flight {
+  turn: Turn,
+  moon: Sector,
+  probe: Probe,
+  moves: List<Move>,
+  cargo: List<Sample>,
+  reports: List<First>,
+}
+
+// Whether this report would come before every competing one. A dead heat counts as a loss.
+pub fn would_score(report: First, competition: [First]) -> Bool {
+  competition.all(other => {
+    other.sample.discovery != report.sample.discovery or report.timing() < other.timing()
+  })
+}
+
+fn Mission.launch(self, state: Game) -> Flight {
+  cargo = state.record.cargo(@team)
+    .filter(sample => @eruptions.any(eruption => eruption.discovery == sample.discovery))
+  Flight {
+    turn: state.turn,
+    moon: state.moon,
+    probe: state.probe(@team),
+    moves: [],
+    cargo,
+    reports: [],
+  }
+}
+
+fn Mission.advance(self, take flight: Flight, move: Move) -> Flight {
+  claim result.moves == (old flight).moves + [move]
+  claim result.probe == (old flight).probe.after(move)
+
+  var next = flight
+  next.turn += 1
+  next.moon = orbit.ahead(next.moon, orbit.moon_speed)
+  next.probe = next.probe.after(move)
+  next.moves.push(move)
+
+  turn = next.turn
+  place = next.probe.place
+  next.cargo.retain(sample => would_score(First { sample, reported: turn }, @competition))
+  if place.is_in_window() {
+    for sample in next.cargo { next.reports.push(First { sample, reported: turn }) }
+    next.cargo.clear()
+  }
+
+  if place.is_in_plume(next.moon) {
+    for eruption in @eruptions {
+      if eruption.reaches(place.track, turn) and not next.has(eruption.discovery) {
+        next.cargo.push(Sample { team: @team, discovery: eruption.discovery, turn })
+      }
+    }
+  }
+
+  next
+}
+
+fn Flight.has(self, discovery: Discovery) -> Bool {
+  @cargo.any(sample => sample.discovery == discovery)
+    or @reports.any(report => report.sample.discovery == discovery)
+}
+
+// Flights that share this on the same turn have the same prospects, apart from their fuel.
+data Situation { place: Place, cargo: List<Sample>, reported: u64 }
+
+fn Flight.situation(self) -> Situation {
+  reported = @reports.sum(report => u64(1) << Int(report.sample.discovery))
+  Situation { place: @probe.place, cargo: @cargo, reported }
+}
+
+// More fuel is better, and after that earlier samples, which win close races.
+fn Flight.merit(self) -> (Int, Int) {
+  (@probe.fuel, -@reports.sum(report => Int(report.sample.turn)))
+}
+
+// Keeps only the best flight in each situation, which is what makes the search small.
+fn best_of(take flights: List<Flight>) -> List<Flight> {
+  claim every flight in result { (old flights).has(flight) }
+
+  var best = Map<Situation, Int>()
+  for index, flight in flights {
+    edit held = best.get_or_insert(flight.situation(), index)
+    if flight.merit() > flights[held].merit() { held = index }
+  }
+
+  best.values().map(index => flights[index])
+}
+
+// The flights of at most `turns` moves whose last move makes a report, with the cheapest way to
+// each outcome among them. They're in order of length.
+pub fn Mission.search(self, state: Game, turns: Size) -> List<Flight> {
+  // No flight needs more fuel than the probe has.
+  claim every flight in result { fuel_for(flight.moves) <= state.probe(@team).fuel }
+
+  spec tank = state.probe(@team).fuel
+  var frontier: List<Flight> = [@launch(state)], found = List<Flight>()
+  for _ in 0..min(turns, last_turn - state.turn) {
+    invariant every flight in frontier { fuel_for(flight.moves) + flight.probe.fuel == tank }
+    invariant every flight in found { fuel_for(flight.moves) <= tank }
+
+    frontier = best_of(@continuations(frontier))
+    found.append(frontier.filter(flight => flight.reports.last()?.reported == flight.turn))
+  }
+
+  found
+}
+
+fn Mission.continuations(self, flights: [Flight]) -> List<Flight> {
+  var longer = List<Flight>()
+  for flight in flights {
+    for move in Move.all {
+      if flight.probe.refusal(move) is none { longer.push(@advance(flight, move)) }
+    }
+  }
+
+  longer
+}
