@@ -1,10 +1,18 @@
 // Reads what the player types.
 import ./orbit { Move }
-import ./plume { last_turn }
+import ./plume { Discovery, last_turn }
 
-pub type Command = fly(List<Move>) | forecast(List<Move>) | board | spray | firsts | help | quit
+pub type Command =
+  | fly(List<Move>)
+  | forecast(List<Move>)
+  | route(List<Discovery>)
+  | board
+  | spray
+  | firsts
+  | help
+  | quit
 
-pub type Mistake = unknown_word | bad_wait
+pub type Mistake = unknown_word | bad_wait | bad_discovery
 
 // A blank line shows the board again, so that a stray Enter never costs a turn.
 pub fn parse(line: Str) -> Command {
@@ -13,12 +21,24 @@ pub fn parse(line: Str) -> Command {
   match words {
     [] | ["board" | "b"] => :board
     ["forecast" | "f", ..] => :forecast(parse_moves(words[1..]))
+    ["route" | "r", ..] => :route(parse_discoveries(words[1..]))
     ["spray" | "s"] => :spray
     ["firsts"] => :firsts
     ["help" | "h" | "?"] => :help
     ["quit" | "q"] => :quit
     else => :fly(parse_moves(words))
   }
+}
+
+fn parse_discoveries(words: [Str]) -> List<Discovery> {
+  if words.is_empty() { fail Mistake.bad_discovery }
+
+  var named = List<Discovery>()
+  for word in words {
+    named.push_unique(Discovery.from_name(word) else fail Mistake.bad_discovery)
+  }
+
+  named
 }
 
 fn parse_moves(words: [Str]) -> List<Move> {
@@ -44,4 +64,18 @@ fn parse_moves(words: [Str]) -> List<Move> {
   }
 
   moves
+}
+
+// Writes the moves as the player would type them.
+pub fn spell(moves: [Move]) -> Text {
+  var words = List<Text>()
+  for run in moves.chunks_by(move => move) {
+    if run[0] == :wait and run.size > 1 {
+      words.push("wait {run.size}")
+    } else {
+      for move in run { words.push(move.name) }
+    }
+  }
+
+  words.join(" ")
 }

@@ -19,3 +19,13 @@ test "a wait has to be a number of turns that a game can have" {
 test "a line with any unknown word is refused whole" {
   expect parse(each("sideways", "down 2", "up up away", "quit now", "3")) fails :unknown_word
 }
+
+test "a route names at least one discovery" {
+  expect parse("route Salt soda salt") == :route([:salt, :soda])
+  expect parse(each("route", "r cheese", "route salt up")) fails :bad_discovery
+}
+
+test "moves that are spelled out read back the same" (first: Move, rest: List<Move>) {
+  moves = ([first] + rest).first_items(last_turn)
+  expect parse(spell(moves)) == :fly(moves)
+}

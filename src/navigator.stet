@@ -10,6 +10,8 @@ pub data Mission {
   eruptions: List<Eruption>,
   // The reports that other probes are expected to make. A sample that can't beat them is dropped.
   competition: List<First> = [],
+  // Whether to give up on a flight once it has missed any of the eruptions.
+  needs_all: Bool = false,
 }
 
 // A probe as it would be after some moves.
@@ -121,11 +123,17 @@ pub fn Mission.search(self, state: Game, turns: Size) -> List<Flight> {
   found
 }
 
+fn Mission.has_missed_any(self, flight: Flight) -> Bool {
+  @eruptions.any(eruption => eruption.through <= flight.turn and not flight.has(eruption.discovery))
+}
+
 fn Mission.continuations(self, flights: [Flight]) -> List<Flight> {
   var longer = List<Flight>()
   for flight in flights {
     for move in Move.all {
-      if flight.probe.refusal(move) is none { longer.push(@advance(flight, move)) }
+      if flight.probe.refusal(move) is not none { continue }
+      next = @advance(flight, move)
+      if not (@needs_all and @has_missed_any(next)) { longer.push(next) }
     }
   }
 

@@ -6,6 +6,7 @@ import ./game { Game }
 import ./news
 import ./orbit { Move, Refusal }
 import ./plume { discovery_count, last_turn }
+import ./routes
 import ./tables
 
 // How many discoveries are listed under the board.
@@ -26,6 +27,7 @@ const commands = """
   down, up          change track, for 1 fuel and one turn (d, u)
   wait [N]          coast for one turn, or N (w). Moves chain: down wait 3 up
   forecast [MOVES]  see the encounters ahead, or try moves out for free (f)
+  route NAME...     find the cheapest and quickest ways to report these (r)
   spray             list every discovery that's still to be collected (s)
   firsts            show the record of firsts
   board             show the board again (b, or an empty line)
@@ -41,7 +43,7 @@ pub fn Session.is_finished(self) -> Bool { @has_quit or @state.is_over() }
 pub fn Session.greeting(self) -> List<Text> { help() + @overview() }
 
 pub fn Session.prompt(self) -> Text {
-  "Your move for turn {@state.turn + 1}? (down, up, wait, forecast, help)"
+  "Your move for turn {@state.turn + 1}? (down, up, wait, forecast, route, help)"
 }
 
 pub fn Session.respond(edit self, line: Str) -> List<Text> {
@@ -51,6 +53,7 @@ pub fn Session.respond(edit self, line: Str) -> List<Text> {
   match request {
     :fly(moves) => @fly(moves)
     :forecast(moves) => @forecast(moves)
+    :route(wanted) => routes.lines(@state, wanted)
     :board => @overview()
     :spray => tables.spray(@state, discovery_count)
     :firsts => tables.firsts(@state)
@@ -103,6 +106,7 @@ fn help() -> List<Text> { "{rules}\n\n{commands}".lines().map(line => "{line}") 
 fn correction(mistake: Mistake) -> Text {
   match mistake {
     :unknown_word => "That isn't a command. Type help for the list."
+    :bad_discovery => "Name a discovery or several, as in: route salt silica"
     :bad_wait => "A wait can be from 1 to {last_turn} turns."
   }
 }

@@ -5,7 +5,7 @@ import ./news
 import ./plume { Eruption }
 import ./record { Team }
 
-fn aligned(rows: [List<Text>], alignments: [Align]) -> List<Text> {
+pub fn aligned(rows: [List<Text>], alignments: [Align]) -> List<Text> {
   unicode.format_table(rows, alignments).lines().map(line => "  {line}")
 }
 

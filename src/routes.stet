@@ -1,0 +1,51 @@
+// The player's flight computer: what each amount of fuel can buy.
+import ./command
+import ./game { Game }
+import ./navigator { Flight, Mission }
+import ./news
+import ./orbit { fuel_for }
+import ./plume { Discovery, last_turn }
+import ./tables
+
+// The flights that report all of these discoveries, from the cheapest to the quickest. Each one
+// costs more than the one before it, and would beat it in a race.
+fn choices(state: Game, wanted: [Discovery]) -> List<Flight> {
+  eruptions = state.eruptions.filter(eruption => wanted.has(eruption.discovery))
+  flights = Mission { team: :petrel, eruptions, needs_all: true }.search(state, last_turn)
+    .filter(flight => flight.reports.size == eruptions.size)
+
+  var kept = List<Flight>()
+  for flight in flights.sorted_by(flight => (fuel_for(flight.moves), timing(flight))) {
+    if kept.all(cheaper => timing(flight) < timing(cheaper)) { kept.push(flight) }
+  }
+
+  kept
+}
+
+fn timing(flight: Flight) -> (Int, Int) {
+  (flight.turn, flight.reports.sum(report => Int(report.sample.turn)))
+}
+
+pub fn lines(state: Game, wanted: [Discovery]) -> List<Text> {
+  if wanted.first_where(discovery => state.record.is_credited(discovery)) is some(gone) {
+    return ["Too late: {gone.name} has been reported."]
+  }
+
+  names = news.listed(wanted.map(discovery => discovery.name))
+  flights = choices(state, wanted)
+  if flights.is_empty() {
+    return ["No route can report {names} with the fuel and time that's left."]
+  }
+
+  var rows: List<List<Text>> = [["Fuel", "Collect", "Report", "Moves to type"]]
+  for flight in flights {
+    rows.push([
+      "{fuel_for(flight.moves)}",
+      flight.reports.map(report => "{report.sample.turn}").join(", "),
+      flight.reports.map(report => "{report.reported}").join(", "),
+      command.spell(flight.moves),
+    ])
+  }
+
+  ["Routes to {names}"] + tables.aligned(rows, [:right, :right, :right])
+}
