@@ -73,6 +73,13 @@ fn Mission.advance(self, take flight: Flight, move: Move) -> Flight {
   next
 }
 
+// Where these moves would take the probe, and what it would report on the way.
+pub fn Mission.follow(self, state: Game, moves: [Move]) -> Flight {
+  var flight = @launch(state)
+  for move in moves { flight = @advance(flight, move) }
+  flight
+}
+
 fn Flight.has(self, discovery: Discovery) -> Bool {
   @cargo.any(sample => sample.discovery == discovery)
     or @reports.any(report => report.sample.discovery == discovery)
