@@ -14,6 +14,13 @@ pub data Mission {
   needs_all: Bool = false,
 }
 
+pub fn Mission.for_everything(state: Game, team: Team) -> Mission {
+  Mission {
+    team,
+    eruptions: state.eruptions.filter(eruption => not state.record.is_credited(eruption.discovery)),
+  }
+}
+
 // A probe as it would be after some moves.
 pub data Flight {
   turn: Turn,

@@ -40,8 +40,7 @@ pub fn choose_plan(state: Game, team: Team, current: [Move], competition: [First
 
   claim fuel_for(result) <= state.probe(team).fuel
 
-  eruptions = state.eruptions.filter(eruption => not state.record.is_credited(eruption.discovery))
-  mission = Mission { team, eruptions, competition }
+  mission = Mission { ..Mission.for_everything(state, team), competition }
   price = fuel_price(team, state.turn)
 
   var plan = List<Move>(), best = 0

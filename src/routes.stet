@@ -9,7 +9,7 @@ import ./tables
 
 // The flights that report all of these discoveries, from the cheapest to the quickest. Each one
 // costs more than the one before it, and would beat it in a race.
-fn choices(state: Game, wanted: [Discovery]) -> List<Flight> {
+pub fn choices(state: Game, wanted: [Discovery]) -> List<Flight> {
   eruptions = state.eruptions.filter(eruption => wanted.has(eruption.discovery))
   flights = Mission { team: :petrel, eruptions, needs_all: true }.search(state, last_turn)
     .filter(flight => flight.reports.size == eruptions.size)

@@ -1,0 +1,73 @@
+// A game together with the plans that the computer teams are flying.
+import ./forecast { Courses }
+import ./game { Game }
+import ./navigator { Mission }
+import ./orbit { Move, fuel_for }
+import ./plume { last_turn }
+import ./record { First, Team, team_count }
+import ./rival
+import ./routes
+
+pub const rivals: [Team; 2] = [:skua, :fulmar]
+
+// The player's entry in `plans` is always empty.
+pub type Contest { pub readonly state: Game, pub readonly plans: Courses }
+  // A rival always has the fuel to finish its plan.
+  claim every i in 0..team_count { fuel_for(@plans[i]) <= @state.probes[i].fuel }
+
+pub fn Contest.new(take state: Game) -> Contest {
+  var contest = Contest { state, plans: [[], [], []] }
+  contest.review_plans()
+  contest
+}
+
+// Plays one turn. The rivals chose their moves before they could see the player's.
+pub fn Contest.play(edit self, move: Move) {
+  claim @state == (old @state).next(orders(old @plans, move))
+
+  @state = @state.next(orders(@plans, move))
+  @plans = [[], after_first(@plans[1]), after_first(@plans[2])]
+  @review_plans()
+}
+
+fn orders(plans: Courses, move: Move) -> game.Orders {
+  [move, plans[1].first() else :wait, plans[2].first() else :wait]
+}
+
+fn after_first(plan: [Move]) -> List<Move> {
+  if plan.is_empty() { [] } else { plan[1..] }
+}
+
+// Plans are public, so each rival knows the other's latest.
+fn Contest.review_plans(edit self) {
+  claim @state == old @state
+
+  if @state.is_over() { return }
+  from_player = reports(@state, :petrel, likely_moves(@state))
+  for team in rivals {
+    var competition =
+      rivals.filter(other => other != team).flat_map(other => @planned_reports(other))
+    competition.extend(from_player)
+    @plans[Int(team)] = rival.choose_plan(@state, team, @plans[Int(team)], competition)
+  }
+}
+
+// The reports that the team's plan would make, if nobody beat it to them.
+pub fn Contest.planned_reports(self, team: Team) -> List<First> {
+  reports(@state, team, @plans[Int(team)])
+}
+
+fn reports(state: Game, team: Team, moves: [Move]) -> List<First> {
+  Mission.for_everything(state, team).follow(state, moves).reports
+}
+
+// The rivals can't see what the player intends. They guess the cheapest way to report what's on
+// board, or else that the player will coast.
+fn likely_moves(state: Game) -> List<Move> {
+  cargo = state.record.cargo(:petrel).map(sample => sample.discovery)
+  if not cargo.is_empty() and routes.choices(state, cargo).first() is some(cheapest) {
+    return cheapest.moves
+  }
+
+  List.filled(last_turn - state.turn, Move.wait)
+}

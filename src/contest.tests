@@ -1,0 +1,30 @@
+import ./fixtures { bystander, eruption, probe_at }
+
+test "a rival notices the player's sample, and races it to the window" {
+  // Petrel collects a turn before Skua does, and coasts to the window on turn 10.
+  probes = [probe_at(3, 4, 0), probe_at(3, 5, 2), bystander()]
+  var contest = Contest.new(Game.new(0, probes, [eruption(:silica, :outer, 1, 9)]))
+  while not contest.state.is_over() { contest.play(:wait) }
+  expect contest.state.record.points(:skua) == 3 and contest.state.turn < 10
+}
+
+test "two rivals don't both chase a discovery that only one can win" {
+  probes = [bystander(), probe_at(3, 21, 2), probe_at(3, 20, 2)]
+  contest = Contest.new(Game.new(0, probes, [eruption(:silica, :inner, 3, 4)]))
+  expect rivals.count(team => not contest.plans[Int(team)].is_empty()) == 1
+}
+
+test "in a whole game, every plan can be flown to its end, and the rivals score" {
+  var contest = Contest.new(Game.from_seed(each(0..3)))
+  while not contest.state.is_over() {
+    for team in rivals {
+      plan = contest.plans[Int(team)]
+      expect contest.state.probe(team).course_refusal(plan) is none
+      expect plan.size <= last_turn - contest.state.turn
+    }
+
+    contest.play(:wait)
+  }
+
+  for team in rivals { expect contest.state.record.points(team) > 0 }
+}
