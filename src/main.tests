@@ -5,11 +5,21 @@ fn with_game(scene: fn()) { scenarios.run(main, autostart: false, scene) }
 
 test "a game runs to its last turn, and reads no further" with scenarios {
   with_game(() => {
-    run = run_command("--seed 7", input: "wait 47\nwait\nwait\n")
+    // In this deal, one discovery is never reported.
+    run = run_command("--seed 1", input: "wait 47\nwait\nwait\n")
     expect run.exit_code == 0 and run.stderr == ""
-    expect run.stdout.starts_with("THROUGH THE ICE PLUME (seed 7)\n")
+    expect run.stdout.starts_with("THROUGH THE ICE PLUME (seed 1)\n")
     expect run.stdout.count("Your move for turn") == 2
     expect run.stdout.contains("\nYour move for turn 48?")
+    expect run.stdout.contains("\nThe mission is over.\nRecord of firsts")
+  })
+}
+
+test "a game ends sooner if every discovery has been reported" with scenarios {
+  with_game(() => {
+    run = run_command("--seed 7", input: "wait 47\nwait\nwait\n")
+    expect run.exit_code == 0 and run.stdout.count("Your move for turn") == 1
+    expect run.stdout.count("is FIRST to report") == 10
     expect run.stdout.contains("\nThe mission is over.\nRecord of firsts")
   })
 }

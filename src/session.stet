@@ -1,6 +1,7 @@
 // Answers each line that the player types with the lines to print.
 import ./board
 import ./command { Mistake }
+import ./contest { Contest }
 import ./forecast
 import ./game { Game }
 import ./news
@@ -34,16 +35,16 @@ const commands = """
   help, quit        (h, q)
   """
 
-pub type Session { state: Game, has_quit: Bool = false }
+pub type Session { contest: Contest, has_quit: Bool = false }
 
-pub fn Session.new(take state: Game) -> Session { Session { state } }
+pub fn Session.new(take state: Game) -> Session { Session { contest: Contest.new(state) } }
 
-pub fn Session.is_finished(self) -> Bool { @has_quit or @state.is_over() }
+pub fn Session.is_finished(self) -> Bool { @has_quit or @contest.state.is_over() }
 
-pub fn Session.greeting(self) -> List<Text> { help() + @overview() }
+pub fn Session.greeting(self) -> List<Text> { help() + overview(@contest.state) }
 
 pub fn Session.prompt(self) -> Text {
-  "Your move for turn {@state.turn + 1}? (down, up, wait, forecast, route, help)"
+  "Your move for turn {@contest.state.turn + 1}? (down, up, wait, forecast, route, help)"
 }
 
 pub fn Session.respond(edit self, line: Str) -> List<Text> {
@@ -53,10 +54,10 @@ pub fn Session.respond(edit self, line: Str) -> List<Text> {
   match request {
     :fly(moves) => @fly(moves)
     :forecast(moves) => @forecast(moves)
-    :route(wanted) => routes.lines(@state, wanted)
-    :board => @overview()
-    :spray => tables.spray(@state, discovery_count)
-    :firsts => tables.firsts(@state)
+    :route(wanted) => routes.lines(@contest.state, wanted)
+    :board => overview(@contest.state)
+    :spray => tables.spray(@contest.state, discovery_count)
+    :firsts => tables.firsts(@contest.state)
     :help => help()
     :quit => @quit()
   }
@@ -64,42 +65,48 @@ pub fn Session.respond(edit self, line: Str) -> List<Text> {
 
 pub fn Session.quit(edit self) -> List<Text> {
   @has_quit = true
-  ["", "You leave after turn {@state.turn} of {last_turn}."] + @results()
+  ["", "You leave after turn {@contest.state.turn} of {last_turn}."] + results(@contest.state)
 }
 
 // Makes all of the moves, or none of them. Any that would come after the end aren't played.
 fn Session.fly(edit self, moves: [Move]) -> List<Text> {
-  if @state.probe(:petrel).course_refusal(moves) is some(reason) { return [objection(reason)] }
+  if @refusal(moves) is some(reason) { return [objection(reason)] }
 
   var lines = List<Text>()
   for move in moves {
-    @state = @state.next([move, :wait, :wait])
-    lines.append(news.lines(@state))
-    if @state.is_over() {
-      return lines + ["", "The mission is over."] + @results() + ["", tables.verdict(@state)]
-    }
+    @contest.play(move)
+    lines.append(news.lines(@contest.state))
+    if @contest.state.is_over() { return lines + ending(@contest.state) }
   }
 
-  lines + @overview()
+  lines + overview(@contest.state)
 }
 
 fn Session.forecast(self, moves: [Move]) -> List<Text> {
-  if @state.probe(:petrel).course_refusal(moves) is some(reason) { return [objection(reason)] }
+  if @refusal(moves) is some(reason) { return [objection(reason)] }
 
-  forecast.lines(@state, moves)
+  forecast.lines(@contest.state, moves)
 }
 
-fn Session.overview(self) -> List<Text> {
-  title = if @state.turn == 0 { "At the start" } else { "After turn {@state.turn} of {last_turn}" }
+fn Session.refusal(self, moves: [Move]) -> Refusal? {
+  @contest.state.probe(:petrel).course_refusal(moves)
+}
+
+fn overview(state: Game) -> List<Text> {
+  title = if state.turn == 0 { "At the start" } else { "After turn {state.turn} of {last_turn}" }
   var lines: List<Text> = ["", title]
-  lines.append(board.strip(@state))
-  lines.append([""] + tables.teams(@state))
-  lines.append([""] + tables.spray(@state, upcoming_count))
-  lines.append(["", forecast.summary(@state)])
+  lines.append(board.strip(state))
+  lines.append([""] + tables.teams(state))
+  lines.append([""] + tables.spray(state, upcoming_count))
+  lines.append(["", forecast.summary(state)])
   lines
 }
 
-fn Session.results(self) -> List<Text> { tables.firsts(@state) + [""] + tables.teams(@state) }
+fn results(state: Game) -> List<Text> { tables.firsts(state) + [""] + tables.teams(state) }
+
+fn ending(state: Game) -> List<Text> {
+  ["", "The mission is over."] + results(state) + ["", tables.verdict(state)]
+}
 
 fn help() -> List<Text> { "{rules}\n\n{commands}".lines().map(line => "{line}") }
 

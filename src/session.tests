@@ -33,7 +33,13 @@ test "the game ends with the last credit, even partway through a line" {
   expect lines[0] == "  Turn 4: Petrel crosses the outer plume and collects silica."
   expect lines[1] == "  Turn 10: Petrel is FIRST to report silica (+3)."
   expect lines.last() == "You win with 3 points."
-  expect session.is_finished() and session.state.turn == 10
+  expect session.is_finished() and session.contest.state.turn == 10
+}
+
+test "a rival with fuel beats a player who only coasts" {
+  probes = [probe_at(3, 4, 0), probe_at(3, 5, 2), bystander()]
+  var session = Session.new(Game.new(0, probes, [eruption(:silica, :outer, 1, 9)]))
+  expect session.respond("wait 30").last() == "Skua wins with 3 points."
 }
 
 test "any line gets an answer" (line: Text) {
