@@ -1,5 +1,4 @@
 // The state of a game, and the one function that plays a turn of it.
-import arrays
 import random
 import ./orbit { Move, Place, Probe, Sector }
 import ./plume { Eruption, Turn, last_turn }
@@ -22,17 +21,17 @@ pub fn Game.new(moon: Sector, probes: [Probe; team_count], take eruptions: List<
   Game { turn: 0, moon, probes, eruptions, record: Record.new() }
 }
 
-// Everyone starts behind the moon, on a track that's too slow to catch it.
 pub fn Game.from_seed(seed: Int) -> Game {
   var rng = random.new(seed), gaps = [3, 4, 5]
   moon = rng.below(orbit.sector_count)
   rng.shuffle(edit gaps)
-  probes = arrays.map(gaps, gap => Probe {
-    place: Place { track: 3, sector: orbit.ahead(moon, -gap) },
-    fuel: orbit.full_tank,
-  })
-
+  probes = [trailing(moon, gaps[0]), trailing(moon, gaps[1]), trailing(moon, gaps[2])]
   Game.new(moon, probes, plume.schedule(edit rng))
+}
+
+// Everyone starts behind the moon, on a track that's too slow to catch it.
+fn trailing(moon: Sector, gap: Int) -> Probe {
+  Probe { place: Place { track: 3, sector: orbit.ahead(moon, -gap) }, fuel: orbit.full_tank }
 }
 
 pub fn Game.probe(self, team: Team) -> Probe { @probes[Int(team)] }

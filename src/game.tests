@@ -1,4 +1,3 @@
-import arrays
 import ./fixtures { bystander, coast, eruption, play, probe_at }
 
 fn Game.credits(self) -> Text {
@@ -58,7 +57,7 @@ test "a seed always deals the same game" (seed: Int) {
 // The model keeps plain numbers, and follows the spec's words with none of the game's functions.
 test "credits match a simple model" (seed: u16, wishes: List<Orders>) {
   var state = Game.from_seed(seed)
-  var tracks = [3, 3, 3], sectors = arrays.map(state.probes, probe => Int(probe.place.sector))
+  var tracks = [3, 3, 3], sectors = state.probes.map(probe => Int(probe.place.sector))
   var fuel = [8, 8, 8], points = [0, 0, 0], moon = Int(state.moon)
   var collected = Map<(Text, Int), Int>(), credited = Map<Text, (Int, Int)>()
 
