@@ -4,11 +4,9 @@ import ./game { Game }
 import ./navigator { Mission }
 import ./orbit { Move, fuel_for }
 import ./plume { last_turn }
-import ./record { First, Team, team_count }
+import ./record { First, Team, rivals, team_count }
 import ./rival
 import ./routes
-
-pub const rivals: [Team; 2] = [:skua, :fulmar]
 
 // The player's entry in `plans` is always empty.
 pub type Contest { pub readonly state: Game, pub readonly plans: Courses }

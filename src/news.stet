@@ -77,6 +77,20 @@ pub fn lines(state: Game) -> List<Text> {
     .map(event => "  Turn {state.turn}: {event.sentence()}")
 }
 
+// One line for each rival that changed orbit on a turn, which is what puts a forecast out of date.
+pub fn rival_burns(before: Game, after: Game) -> List<Text> {
+  var told = List<Text>()
+  for team in record.rivals {
+    from = before.probe(team).place.track
+    to = after.probe(team).place.track
+    if to == from { continue }
+    verb = if to < from { "drops" } else { "climbs" }
+    told.push("  Turn {after.turn}: {team.title} {verb} to track {to}.")
+  }
+
+  told
+}
+
 // Joins the words as in "a, b and c".
 pub fn listed(words: [Str]) -> Text {
   match words {

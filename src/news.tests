@@ -20,4 +20,11 @@ test "a rival's empty flyby is an event, but isn't told" {
   expect lines(coast(race(), 6)).is_empty()
 }
 
+test "a rival's change of orbit is told, and the player's own isn't" {
+  start = Game.from_seed(1)
+  expect rival_burns(start, start.next([:down, :wait, :wait])).is_empty()
+  expect rival_burns(start, start.next([:wait, :down, :up]))
+    == ["  Turn 1: Skua drops to track 2.", "  Turn 1: Fulmar climbs to track 4."]
+}
+
 expect listed(["a", "b", "c"]) == "a, b and c"

@@ -74,7 +74,9 @@ fn Session.fly(edit self, moves: [Move]) -> List<Text> {
 
   var lines = List<Text>()
   for move in moves {
+    before = copy @contest.state
     @contest.play(move)
+    lines.append(news.rival_burns(before, @contest.state))
     lines.append(news.lines(@contest.state))
     if @contest.state.is_over() { return lines + ending(@contest.state) }
   }

@@ -42,6 +42,23 @@ test "a rival with fuel beats a player who only coasts" {
   expect session.respond("wait 30").last() == "Skua wins with 3 points."
 }
 
+test "against live rivals, a forecast holds until the news tells of a change of orbit" {
+  var session = Session.new(Game.from_seed(each(1, 10))), checked = 0
+  var foretold = session.respond("forecast")
+  while not session.is_finished() {
+    prefix = "  Turn {session.contest.state.turn + 1}:"
+    told = session.respond("wait").filter(line => line.starts_with(prefix))
+    if not told.any(line => line.contains(" to track ")) {
+      expect told == foretold.filter(line => line.starts_with(prefix))
+      checked += told.size
+    } else if not session.is_finished() {
+      foretold = session.respond("forecast")
+    }
+  }
+
+  expect checked > 5
+}
+
 test "any line gets an answer" (line: Text) {
   var session = alone(2)
   expect not session.respond(line).is_empty()
