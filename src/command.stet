@@ -5,6 +5,7 @@ import ./plume { Discovery, last_turn }
 pub type Command =
   | fly(List<Move>)
   | forecast(List<Move>)
+  | plans(List<Move>)
   | route(List<Discovery>)
   | board
   | spray
@@ -21,6 +22,7 @@ pub fn parse(line: Str) -> Command {
   match words {
     [] | ["board" | "b"] => :board
     ["forecast" | "f", ..] => :forecast(parse_moves(words[1..]))
+    ["plans" | "p", ..] => :plans(parse_moves(words[1..]))
     ["route" | "r", ..] => :route(parse_discoveries(words[1..]))
     ["spray" | "s"] => :spray
     ["firsts"] => :firsts

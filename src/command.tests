@@ -9,6 +9,8 @@ test "moves can be chained, shortened and typed in any case" {
 test "a forecast may be for some moves" {
   expect parse("forecast") == :forecast([])
   expect parse("f down wait 2") == :forecast([:down, :wait, :wait])
+  expect parse("plans") == :plans([])
+  expect parse("p up") == :plans([:up])
   expect parse("forecast salt") fails :unknown_word
 }
 

@@ -57,13 +57,30 @@ pub fn comes_true(start: Game, turns: Size) -> Bool {
 }
 
 pub fn lines(start: Game, moves: [Move]) -> List<Text> {
-  heading = if moves.has(:up) or moves.has(:down) {
+  heading = if changes_orbit(moves) {
     "Forecast, if you fly that and nobody else changes orbit"
   } else {
     "Forecast, if nobody changes orbit"
   }
 
-  encounters = outlook(start, moves)[1..].flat_map(state => news.lines(state))
+  timetable(heading, outlook(start, moves))
+}
+
+// This one is less sure, since a rival may change its plan.
+pub fn planned_lines(start: Game, courses: Courses) -> List<Text> {
+  heading = if changes_orbit(courses[0]) {
+    "If you fly that and they keep to their plans"
+  } else {
+    "If you coast and they keep to their plans"
+  }
+
+  timetable(heading, future(start, courses))
+}
+
+fn changes_orbit(moves: [Move]) -> Bool { orbit.fuel_for(moves) > 0 }
+
+fn timetable(heading: Str, states: [Game]) -> List<Text> {
+  encounters = states[1..].flat_map(state => news.lines(state))
   if encounters.is_empty() { ["{heading}: no encounters."] } else { [heading] + encounters }
 }
 

@@ -7,6 +7,7 @@ import ./game { Game }
 import ./news
 import ./orbit { Move, Refusal }
 import ./plume { discovery_count, last_turn }
+import ./record { Team }
 import ./routes
 import ./tables
 
@@ -28,6 +29,7 @@ const commands = """
   down, up          change track, for 1 fuel and one turn (d, u)
   wait [N]          coast for one turn, or N (w). Moves chain: down wait 3 up
   forecast [MOVES]  see the encounters ahead, or try moves out for free (f)
+  plans [MOVES]     the same, but with the burns that the rivals intend (p)
   route NAME...     find the cheapest and quickest ways to report these (r)
   spray             list every discovery that's still to be collected (s)
   firsts            show the record of firsts
@@ -54,6 +56,7 @@ pub fn Session.respond(edit self, line: Str) -> List<Text> {
   match request {
     :fly(moves) => @fly(moves)
     :forecast(moves) => @forecast(moves)
+    :plans(moves) => @plans(moves)
     :route(wanted) => routes.lines(@contest.state, wanted)
     :board => overview(@contest.state)
     :spray => tables.spray(@contest.state, discovery_count)
@@ -90,6 +93,14 @@ fn Session.forecast(self, moves: [Move]) -> List<Text> {
   forecast.lines(@contest.state, moves)
 }
 
+fn Session.plans(self, moves: [Move]) -> List<Text> {
+  if @refusal(moves) is some(reason) { return [objection(reason)] }
+
+  plans = @contest.plans
+  intentions = record.rivals.map(team => intention(team, plans[Int(team)]))
+  intentions + [""] + forecast.planned_lines(@contest.state, [moves, plans[1], plans[2]])
+}
+
 fn Session.refusal(self, moves: [Move]) -> Refusal? {
   @contest.state.probe(:petrel).course_refusal(moves)
 }
@@ -102,6 +113,11 @@ fn overview(state: Game) -> List<Text> {
   lines.append([""] + tables.spray(state, upcoming_count))
   lines.append(["", forecast.summary(state)])
   lines
+}
+
+fn intention(team: Team, plan: [Move]) -> Text {
+  if plan.is_empty() { return "{team.title} has no plan, and will coast." }
+  "{team.title}'s plan, for {orbit.fuel_for(plan)} fuel: {command.spell(plan)}"
 }
 
 fn results(state: Game) -> List<Text> { tables.firsts(state) + [""] + tables.teams(state) }

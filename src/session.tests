@@ -9,6 +9,7 @@ test "a line that can't be flown to its end changes nothing" {
   var session = alone(2)
   expect session.respond("down wait up up") == ["You haven't enough fuel for that."]
   expect session.respond("forecast down up up") == ["You haven't enough fuel for that."]
+  expect session.respond("plans down up up") == ["You haven't enough fuel for that."]
   expect session.respond("wait up dwon") == ["That isn't a command. Type help for the list."]
   expect session.respond("wait 0") == ["A wait can be from 1 to 48 turns."]
   expect session == alone(2)
@@ -22,7 +23,7 @@ test "a line that can't be flown to its end changes nothing" {
 test "looking takes no turn" {
   var session = alone(2)
   expect not session.respond(
-    each("", "board", "spray", "firsts", "help", "forecast down up", "route silica")
+    each("", "board", "spray", "firsts", "help", "forecast down up", "plans up", "route silica")
   ).is_empty()
   expect session == alone(2)
 }
@@ -40,6 +41,25 @@ test "a rival with fuel beats a player who only coasts" {
   probes = [probe_at(3, 4, 0), probe_at(3, 5, 2), bystander()]
   var session = Session.new(Game.new(0, probes, [eruption(:silica, :outer, 1, 9)]))
   expect session.respond("wait 30").last() == "Skua wins with 3 points."
+}
+
+test "plans shows a rival's dash for the window, and how the player could answer it" {
+  probes = [probe_at(3, 4, 4), probe_at(3, 5, 2), bystander()]
+  var session = Session.new(Game.new(0, probes, [eruption(:silica, :outer, 1, 9)]))
+  _ = session.respond("wait 5")
+  expect session.respond("plans") == [
+    "Skua's plan, for 2 fuel: down wait up",
+    "Fulmar has no plan, and will coast.",
+    "",
+    "If you coast and they keep to their plans",
+    "  Turn 8: Skua is FIRST to report silica (+3), ahead of Petrel.",
+  ]
+  expect session.respond("plans down wait up")[3..] == [
+    "If you fly that and they keep to their plans",
+    "  Turn 6: Petrel crosses the inner plume and collects nothing new.",
+    "  Turn 8: Petrel crosses the outer plume and collects nothing new.",
+    "  Turn 8: Petrel is FIRST to report silica (+3), ahead of Skua.",
+  ]
 }
 
 test "against live rivals, a forecast holds until the news tells of a change of orbit" {
