@@ -1,9 +1,10 @@
 // The player's flight computer: what each amount of fuel can buy.
 import ./command
+import ./forecast { Courses }
 import ./game { Game }
 import ./navigator { Flight, Mission }
 import ./news
-import ./orbit { fuel_for }
+import ./orbit { Move, fuel_for }
 import ./plume { Discovery, last_turn }
 import ./tables
 
@@ -26,7 +27,22 @@ fn timing(flight: Flight) -> (Int, Int) {
   (flight.turn, flight.reports.sum(report => Int(report.sample.turn)))
 }
 
-pub fn lines(state: Game, wanted: [Discovery]) -> List<Text> {
+// How these moves would fare if the rivals kept to their plans.
+fn prospect(state: Game, plans: Courses, moves: [Move], wanted: [Discovery]) -> Text {
+  states = forecast.future(state, [moves, plans[1], plans[2]])
+  wins = states[states.size - 1].record.firsts.count(
+    first => first.sample.team == :petrel and wanted.has(first.sample.discovery)
+  )
+  if wins == wanted.size {
+    "first"
+  } else if wins == 0 {
+    "beaten"
+  } else {
+    "{wins} of {wanted.size}"
+  }
+}
+
+pub fn lines(state: Game, plans: Courses, wanted: [Discovery]) -> List<Text> {
   if wanted.first_where(discovery => state.record.is_credited(discovery)) is some(gone) {
     return ["Too late: {gone.name} has been reported."]
   }
@@ -37,15 +53,17 @@ pub fn lines(state: Game, wanted: [Discovery]) -> List<Text> {
     return ["No route can report {names} with the fuel and time that's left."]
   }
 
-  var rows: List<List<Text>> = [["Fuel", "Collect", "Report", "Moves to type"]]
+  var rows: List<List<Text>> = [["Fuel", "Collect", "Report", "Race", "Moves to type"]]
   for flight in flights {
     rows.push([
       "{fuel_for(flight.moves)}",
       flight.reports.map(report => "{report.sample.turn}").join(", "),
       flight.reports.map(report => "{report.reported}").join(", "),
+      prospect(state, plans, flight.moves, wanted),
       command.spell(flight.moves),
     ])
   }
 
-  ["Routes to {names}"] + tables.aligned(rows, [:right, :right, :right])
+  ["Routes to {names}, if the rivals keep to their plans"]
+    + tables.aligned(rows, [:right, :right, :right])
 }

@@ -57,7 +57,7 @@ pub fn Session.respond(edit self, line: Str) -> List<Text> {
     :fly(moves) => @fly(moves)
     :forecast(moves) => @forecast(moves)
     :plans(moves) => @plans(moves)
-    :route(wanted) => routes.lines(@contest.state, wanted)
+    :route(wanted) => routes.lines(@contest.state, @contest.plans, wanted)
     :board => overview(@contest.state)
     :spray => tables.spray(@contest.state, discovery_count)
     :firsts => tables.firsts(@contest.state)
