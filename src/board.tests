@@ -11,3 +11,22 @@ test "the strip shows the moon, its plume, the window and probes that share a pl
     4 (+1)  =  =  .  .  .  .  .  .  .  .  .  .  .  .  .  .  .  .  .  .  .  .  .  .
     """
 }
+
+test "no two places share a cell of the map" {
+  var taken = Set<(Int, Int)>()
+  for distance in [radius(1), radius(2), moon_radius, radius(3), radius(4)] {
+    for sector in 0..sector_count { taken.add(position(distance, sector)) }
+  }
+
+  expect taken.size == 5 * sector_count
+}
+
+test "the map has sector 0 at the top and runs clockwise" {
+  state = Game.new(6, [probe_at(4, 12, 1), probe_at(1, 18, 1), probe_at(1, 18, 1)], [])
+  lines = map(state)
+  expect lines[0] == "                 .    =    ="
+  expect lines[1].ends_with("P  Petrel: track 4, sector 12")
+  expect lines[10].starts_with("  .   .   .   &     -(O)-     .   * E *   .")
+  expect lines[20] == "                 .    P    ."
+  expect lines.size == 21 and lines.all(line => line.size <= 80)
+}

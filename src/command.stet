@@ -8,6 +8,7 @@ pub type Command =
   | plans(List<Move>)
   | route(List<Discovery>)
   | board
+  | map
   | spray
   | firsts
   | help
@@ -24,6 +25,7 @@ pub fn parse(line: Str) -> Command {
     ["forecast" | "f", ..] => :forecast(parse_moves(words[1..]))
     ["plans" | "p", ..] => :plans(parse_moves(words[1..]))
     ["route" | "r", ..] => :route(parse_discoveries(words[1..]))
+    ["map" | "m"] => :map
     ["spray" | "s"] => :spray
     ["firsts"] => :firsts
     ["help" | "h" | "?"] => :help

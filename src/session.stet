@@ -34,6 +34,7 @@ const commands = """
   spray             list every discovery that's still to be collected (s)
   firsts            show the record of firsts
   board             show the board again (b, or an empty line)
+  map               draw the tracks as circles, which the board lays flat (m)
   help, quit        (h, q)
   """
 
@@ -43,10 +44,12 @@ pub fn Session.new(take state: Game) -> Session { Session { contest: Contest.new
 
 pub fn Session.is_finished(self) -> Bool { @has_quit or @contest.state.is_over() }
 
-pub fn Session.greeting(self) -> List<Text> { help() + overview(@contest.state) }
+pub fn Session.greeting(self) -> List<Text> {
+  board.map(@contest.state) + [""] + help() + overview(@contest.state)
+}
 
 pub fn Session.prompt(self) -> Text {
-  "Your move for turn {@contest.state.turn + 1}? (down, up, wait, forecast, route, help)"
+  "Your move for turn {@contest.state.turn + 1}? (down, up, wait, forecast, plans, route, help)"
 }
 
 pub fn Session.respond(edit self, line: Str) -> List<Text> {
@@ -59,6 +62,7 @@ pub fn Session.respond(edit self, line: Str) -> List<Text> {
     :plans(moves) => @plans(moves)
     :route(wanted) => routes.lines(@contest.state, @contest.plans, wanted)
     :board => overview(@contest.state)
+    :map => board.map(@contest.state)
     :spray => tables.spray(@contest.state, discovery_count)
     :firsts => tables.firsts(@contest.state)
     :help => help()

@@ -23,7 +23,17 @@ test "a line that can't be flown to its end changes nothing" {
 test "looking takes no turn" {
   var session = alone(2)
   expect not session.respond(
-    each("", "board", "spray", "firsts", "help", "forecast down up", "plans up", "route silica")
+    each(
+      "",
+      "board",
+      "map",
+      "spray",
+      "firsts",
+      "help",
+      "forecast down up",
+      "plans up",
+      "route silica",
+    )
   ).is_empty()
   expect session == alone(2)
 }
