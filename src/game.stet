@@ -63,6 +63,19 @@ pub fn Game.next(self, orders: Orders) -> Game {
   claim every i in 0..team_count { 0 <= result.probes[i].fuel <= @probes[i].fuel }
   claim result.record.firsts.starts_with(@record.firsts)
 
+  // No sample is lost, and a new one comes only from spray that the probe is in on this turn.
+  claim result.record.samples.starts_with(@record.samples)
+  claim every sample in result.record.samples {
+    @record.samples.has(sample) or result.is_in_reach(sample)
+  }
+
+  // A probe in the spray never misses a discovery that's still to be won.
+  claim every sample: Sample {
+    if result.is_in_reach(sample) and not @record.is_credited(sample.discovery) {
+      result.record.has_sample(sample.team, sample.discovery)
+    }
+  }
+
   // A new credit goes to a probe that's in the window, on this turn.
   claim every first in result.record.firsts {
     @record.firsts.has(first)
@@ -87,20 +100,37 @@ pub fn Game.next(self, orders: Orders) -> Game {
   game
 }
 
+// Whether the sample's probe is beside the moon now, on the track where its discovery is erupting.
+pub spec fn Game.is_in_reach(self, sample: Sample) -> Bool {
+  place = @probes[Int(sample.team)].place
+  sample.turn == @turn and place.sector == @moon and any eruption in @eruptions {
+    eruption.discovery == sample.discovery
+      and eruption.side.track == place.track
+      and eruption.from <= @turn <= eruption.through
+  }
+}
+
 // The team with fewer points comes first, which decides a dead heat in its favor.
 fn Game.samples_in_reach(self) -> List<Sample> {
-  var samples = List<Sample>()
-  for team in Team.all.sorted_by(team => @record.points(team)) {
-    place = @probe(team).place
-    if not place.is_in_plume(@moon) { continue }
-    for eruption in @eruptions {
-      if eruption.reaches(place.track, @turn) {
-        samples.push(Sample { team, discovery: eruption.discovery, turn: @turn })
-      }
-    }
+  claim every sample in result { @is_in_reach(sample) }
+  claim every sample: Sample {
+    if @is_in_reach(sample) { result.has(sample) }
   }
 
-  samples
+  Team.all.sorted_by(team => @record.points(team)).flat_map(team => @samples_for(team))
+}
+
+fn Game.samples_for(self, team: Team) -> List<Sample> {
+  claim every sample in result { @is_in_reach(sample) }
+  claim every sample: Sample {
+    if sample.team == team and @is_in_reach(sample) { result.has(sample) }
+  }
+
+  place = @probe(team).place
+  if not place.is_in_plume(@moon) { return [] }
+  @eruptions
+    .filter(eruption => eruption.reaches(place.track, @turn))
+    .map(eruption => Sample { team, discovery: eruption.discovery, turn: @turn })
 }
 
 // The teams with the most points and, among those, the most fuel left.

@@ -25,9 +25,8 @@ pub fn events(state: Game) -> List<Event> {
     )
     for report in reports {
       discovery = report.sample.discovery
-      scooped = Team.all.filter(
-        other => other != team and state.record.sample_of(other, discovery) is not none
-      )
+      scooped =
+        Team.all.filter(other => other != team and state.record.has_sample(other, discovery))
       found.push(:first(team, discovery, scooped))
     }
 

@@ -35,8 +35,8 @@ pub fn Record.is_credited(self, discovery: Discovery) -> Bool {
   @firsts.any(first => first.sample.discovery == discovery)
 }
 
-pub fn Record.sample_of(self, team: Team, discovery: Discovery) -> Sample? {
-  @samples.first_where(sample => sample.team == team and sample.discovery == discovery)
+pub fn Record.has_sample(self, team: Team, discovery: Discovery) -> Bool {
+  @samples.any(sample => sample.team == team and sample.discovery == discovery)
 }
 
 // The team's samples that could still score.
@@ -51,9 +51,11 @@ pub fn Record.points(self, team: Team) -> Int {
 // Keeps the sample, unless the team already has one or the discovery has been credited.
 pub fn Record.collect(edit self, sample: Sample) {
   claim @firsts == old @firsts
+  claim @samples == old @samples or @samples == old @samples + [sample]
+  claim @is_credited(sample.discovery) or @has_sample(sample.team, sample.discovery)
 
   if @is_credited(sample.discovery) { return }
-  if @sample_of(sample.team, sample.discovery) is none { @samples.push(sample) }
+  if not @has_sample(sample.team, sample.discovery) { @samples.push(sample) }
 }
 
 // The senders transmit all that they collected before this turn. If two of them send the same
