@@ -2,7 +2,7 @@
 import ./forecast { Courses }
 import ./game { Game }
 import ./navigator { Mission }
-import ./orbit { Move, fuel_for }
+import ./orbit { Move, Probe, climb_of, fuel_for }
 import ./plume { last_turn }
 import ./record { First, Team, rivals, team_count }
 import ./rival
@@ -12,6 +12,8 @@ import ./routes
 pub type Contest { pub readonly state: Game, pub readonly plans: Courses }
   // A rival always has the fuel to finish its plan.
   claim every i in 0..team_count { fuel_for(@plans[i]) <= @state.probes[i].fuel }
+  // Nor would any of its moves be refused for another reason.
+  claim every i in 0..team_count { @state.probes[i].can_finish(@plans[i]) }
 
 pub fn Contest.new(take state: Game) -> Contest {
   var contest = Contest { state, plans: [[], [], []] }
@@ -23,6 +25,8 @@ pub fn Contest.new(take state: Game) -> Contest {
 pub fn Contest.play(edit self, move: Move) {
   claim @state == (old @state).next(orders(old @plans, move))
 
+  proof rest_can_be_finished(@state.probes[1], @plans[1])
+  proof rest_can_be_finished(@state.probes[2], @plans[2])
   @state = @state.next(orders(@plans, move))
   @plans = [[], after_first(@plans[1]), after_first(@plans[2])]
   @review_plans()
@@ -34,6 +38,22 @@ fn orders(plans: Courses, move: Move) -> game.Orders {
 
 fn after_first(plan: [Move]) -> List<Move> {
   if plan.is_empty() { [] } else { plan[1..] }
+}
+
+// A plan's first move is never refused, and leaves the probe able to fly the rest.
+proof fn rest_can_be_finished(probe: Probe, plan: [Move]) {
+  require probe.can_finish(plan)
+
+  claim if plan.size > 0 {
+    probe.refusal(plan[0]) is none and probe.after(plan[0]).can_finish(plan[1..])
+  }
+
+  if plan.size > 0 {
+    prove climb_of(plan[..1]) == plan[0].climb
+    prove every done in 0..plan.size {
+      climb_of(plan[..done + 1]) == plan[0].climb + climb_of(plan[1..][..done])
+    }
+  }
 }
 
 // Plans are public, so each rival knows the other's latest.

@@ -31,6 +31,13 @@ pub data Flight {
   reports: List<First>,
 }
 
+// The flight's moves can be flown from this start, and account for its fuel and its track.
+spec fn Flight.came_from(self, start: Probe) -> Bool {
+  start.can_finish(@moves)
+    and @probe.fuel == start.fuel - fuel_for(@moves)
+    and @probe.place.track == start.place.track + orbit.climb_of(@moves)
+}
+
 // Whether this report would come before every competing one. A dead heat counts as a loss.
 pub fn would_score(report: First, competition: [First]) -> Bool {
   competition.all(other => {
@@ -54,6 +61,9 @@ fn Mission.launch(self, state: Game) -> Flight {
 fn Mission.advance(self, take flight: Flight, move: Move) -> Flight {
   claim result.moves == (old flight).moves + [move]
   claim result.probe == (old flight).probe.after(move)
+  claim every start: Probe {
+    if (old flight).came_from(start) { result.came_from(start) }
+  }
 
   var next = flight
   next.turn += 1
@@ -121,14 +131,13 @@ fn best_of(take flights: List<Flight>) -> List<Flight> {
 // The flights of at most `turns` moves whose last move makes a report, with the cheapest way to
 // each outcome among them. They're in order of length.
 pub fn Mission.search(self, state: Game, turns: Size) -> List<Flight> {
-  // No flight needs more fuel than the probe has.
-  claim every flight in result { fuel_for(flight.moves) <= state.probe(@team).fuel }
+  claim every flight in result { state.probe(@team).can_finish(flight.moves) }
 
-  spec tank = state.probe(@team).fuel
+  spec start = state.probe(@team)
   var frontier: List<Flight> = [@launch(state)], found = List<Flight>()
   for _ in 0..min(turns, last_turn - state.turn) {
-    invariant every flight in frontier { fuel_for(flight.moves) + flight.probe.fuel == tank }
-    invariant every flight in found { fuel_for(flight.moves) <= tank }
+    invariant every flight in frontier { flight.came_from(start) }
+    invariant every flight in found { start.can_finish(flight.moves) }
 
     frontier = best_of(@continuations(frontier))
     found.append(frontier.filter(flight => flight.reports.last()?.reported == flight.turn))
@@ -142,6 +151,12 @@ fn Mission.has_missed_any(self, flight: Flight) -> Bool {
 }
 
 fn Mission.continuations(self, flights: [Flight]) -> List<Flight> {
+  claim every start: Probe {
+    if every flight in flights { flight.came_from(start) } {
+      every flight in result { flight.came_from(start) }
+    }
+  }
+
   var longer = List<Flight>()
   for flight in flights {
     for move in Move.all {

@@ -81,10 +81,26 @@ pub fn Probe.after(self, move: Move) -> Probe {
   }
 }
 
+// The number of tracks that these moves gain in all.
+pub spec fn climb_of(moves: [Move]) -> Int { moves.sum(move => move.climb) }
+
+// The probe has the fuel for all of these moves, and none of them takes it off the board.
+pub spec fn Probe.can_finish(self, moves: [Move]) -> Bool {
+  moves.count(move => move != :wait) <= @fuel and every done in 0..=moves.size {
+    innermost_track <= @place.track + climb_of(moves[..done]) <= outermost_track
+  }
+}
+
 // Says why the probe can't make all of these moves in a row, or returns none if it can.
 pub fn Probe.course_refusal(self, moves: [Move]) -> Refusal? {
+  claim (result is none) == @can_finish(moves)
+
   var probe = self
-  for move in moves {
+  for at, move in moves {
+    invariant @can_finish(moves[..at])
+    invariant probe.fuel == @fuel - fuel_for(moves[..at])
+    invariant probe.place.track == @place.track + climb_of(moves[..at])
+
     if probe.refusal(move) is some(reason) { return reason }
     probe = probe.after(move)
   }

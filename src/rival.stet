@@ -36,9 +36,9 @@ fn worth(flight: Flight, price: Int) -> Int {
 // Returns the moves that the team should fly from here, given the reports that it expects of the
 // others. It keeps its current plan unless another is better, and coasts if none is worth the fuel.
 pub fn choose_plan(state: Game, team: Team, current: [Move], competition: [First]) -> List<Move> {
-  proved require fuel_for(current) <= state.probe(team).fuel
+  proved require state.probe(team).can_finish(current)
 
-  claim fuel_for(result) <= state.probe(team).fuel
+  claim state.probe(team).can_finish(result)
 
   mission = Mission { ..Mission.for_everything(state, team), competition }
   price = fuel_price(team, state.turn)
