@@ -25,6 +25,7 @@ pub fn Contest.new(take state: Game) -> Contest {
 pub fn Contest.play(edit self, move: Move) {
   claim @state == (old @state).next(orders(old @plans, move))
 
+  // Each rival makes its plan's first move, and keeps the rest.
   proof rest_can_be_finished(@state.probes[1], @plans[1])
   proof rest_can_be_finished(@state.probes[2], @plans[2])
   @state = @state.next(orders(@plans, move))
@@ -46,13 +47,6 @@ proof fn rest_can_be_finished(probe: Probe, plan: [Move]) {
 
   claim if plan.size > 0 {
     probe.refusal(plan[0]) is none and probe.after(plan[0]).can_finish(plan[1..])
-  }
-
-  if plan.size > 0 {
-    prove climb_of(plan[..1]) == plan[0].climb
-    prove every done in 0..plan.size {
-      climb_of(plan[..done + 1]) == plan[0].climb + climb_of(plan[1..][..done])
-    }
   }
 }
 

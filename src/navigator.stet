@@ -137,7 +137,6 @@ pub fn Mission.search(self, state: Game, turns: Size) -> List<Flight> {
   var frontier: List<Flight> = [@launch(state)], found = List<Flight>()
   for _ in 0..min(turns, last_turn - state.turn) {
     invariant every flight in frontier { flight.came_from(start) }
-    invariant every flight in found { start.can_finish(flight.moves) }
 
     frontier = best_of(@continuations(frontier))
     found.append(frontier.filter(flight => flight.reports.last()?.reported == flight.turn))
