@@ -13,5 +13,28 @@ expect_text 'The mission is over.'
 printf '\377\376\000\n' | "$PROGRAM" --seed 1 > out
 expect_text "That isn't a command."
 
+# The widest search: every discovery, over the whole game.
+echo 'route salt soda argon ammonia silica methane cyanide hydrogen organics phosphate' |
+  "$PROGRAM" --seed 7 > out
+expect_text 'hydrogen, organics and phosphate'
+
+# A line may have far more moves than the game has turns.
+yes 'wait 48' | head -n 100000 | tr '\n' ' ' | "$PROGRAM" --seed -9223372036854775808 > out
+expect_text 'The mission is over.'
+
+# Each answer has to arrive before the next line is typed, even through a pipe.
+mkfifo typed shown
+timeout 60 "$PROGRAM" --seed 7 < typed > shown &
+exec 3> typed 4< shown
+for turn in 1 2; do
+  line=
+  until [ "${line%%\?*}" = "Your move for turn $turn" ]; do read -r line <&4; done
+  echo wait >&3
+done
+exec 3>&-
+cat <&4 > out
+wait $!
+expect_text 'You leave after turn 2 of 48.'
+
 "$PROGRAM" --help > out
 expect_text usage
