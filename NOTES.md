@@ -14,3 +14,21 @@
 4. A forecast encounter happens on exactly the stated turn, unless somebody changes orbit.
 5. A rival never adopts a plan that it lacks the fuel to finish.
 6. An inner orbit is always faster than an outer one.
+
+## Other rules that a player would notice
+- Everyone moves at once. A probe changes track first, and then travels at the new track's speed.
+  Passing over the plume or the window does nothing, and probes never collide.
+- A probe can carry any number of samples, and sends them all at the window.
+- If two probes report one discovery on the same turn, the earlier sample wins. If they also sampled
+  it on the same turn, the team that had fewer points then wins, and after that the order is Petrel,
+  Skua, Fulmar.
+- The game ends after turn 48, or once all ten discoveries are credited. Unreported samples score
+  nothing. Of teams with equal points, the one with more fuel wins, or else they tie.
+- The seed deals the starting places and the eruptions, which everyone can see from the start.
+- Only moves take turns. A line of moves is refused whole if any of them can't be made, and is
+  otherwise flown without a pause, until the game ends. An empty line shows the board.
+- The rivals can't see the moves that the player has typed ahead. They expect the cheapest report of
+  what's on board. Skua spends fuel more readily than Fulmar.
+- Every change of a rival's orbit is announced. Its empty-handed passes of the plume and the window
+  are left out of both the news and the forecasts.
+- The end of the input is the same as `quit`.
