@@ -55,8 +55,8 @@ Proved, for every turn of every game:
   still to be won.
 - Each discovery is credited at most once, and a credit is never taken back. It goes to a probe
   that's in the window with a sample from an earlier turn, on the first turn that there is one.
-- If nobody changes orbit, each turn has exactly the encounters that were forecast for it. Putting
-  them into words, and the one-line forecast under the board, are only tested.
+- If nobody changes orbit, each turn has exactly the encounters that were forecast for it. Picking
+  out the ones to tell, their wording and the one-line forecast under the board are only tested.
 - A rival always has the fuel to finish its plan, and the plan stays on the board. That its plans
   are good ones is only tested.
 
