@@ -5,6 +5,14 @@ fn alone(fuel: orbit.Fuel) -> Session {
   Session.new(Game.new(0, probes, [eruption(:silica, :outer, 1, 9)]))
 }
 
+// Petrel collects silica on turn 4 and Skua on turn 5. Skua then plans a dash for the window.
+fn after_both_flybys() -> Session {
+  probes = [probe_at(3, 4, 4), probe_at(3, 5, 2), bystander()]
+  var session = Session.new(Game.new(0, probes, [eruption(:silica, :outer, 1, 9)]))
+  _ = session.respond("wait 5")
+  session
+}
+
 test "a line that can't be flown to its end changes nothing" {
   var session = alone(2)
   expect session.respond("down wait up up") == ["You haven't enough fuel for that."]
@@ -54,9 +62,7 @@ test "a rival with fuel beats a player who only coasts" {
 }
 
 test "plans shows a rival's dash for the window, and how the player could answer it" {
-  probes = [probe_at(3, 4, 4), probe_at(3, 5, 2), bystander()]
-  var session = Session.new(Game.new(0, probes, [eruption(:silica, :outer, 1, 9)]))
-  _ = session.respond("wait 5")
+  var session = after_both_flybys()
   expect session.respond("plans") == [
     "Skua's plan, for 2 fuel: down wait up",
     "Fulmar has no plan, and will coast.",
@@ -69,6 +75,28 @@ test "plans shows a rival's dash for the window, and how the player could answer
     "  Turn 6: Petrel crosses the inner plume and collects nothing new.",
     "  Turn 8: Petrel crosses the outer plume and collects nothing new.",
     "  Turn 8: Petrel is FIRST to report silica (+3), ahead of Skua.",
+  ]
+}
+
+test "a forecast tries out the moves that were typed, and leaves out the rivals' burns" {
+  var session = after_both_flybys()
+  expect session.respond("forecast") == [
+    "Forecast, if nobody changes orbit",
+    "  Turn 10: Petrel is FIRST to report silica (+3), ahead of Skua.",
+  ]
+  expect session.respond("forecast up") == [
+    "Forecast, if you fly that and nobody else changes orbit",
+    "  Turn 10: Skua is FIRST to report silica (+3), ahead of Petrel.",
+  ]
+}
+
+test "a route's race is against the burns that the rivals plan" {
+  var session = after_both_flybys()
+  expect session.respond("route silica") == [
+    "Routes to silica, if the rivals keep to their plans",
+    "  Fuel  Collect  Report  Race    Moves to type",
+    "     0        4      10  beaten  wait 5",
+    "     2        4       8  first   down wait up",
   ]
 }
 
@@ -87,6 +115,122 @@ test "against live rivals, a forecast holds until the news tells of a change of 
   }
 
   expect checked > 5
+}
+
+test "a forecast of some moves is the news that flying them brings" (
+  seed: u16,
+  wishes: List<Move>,
+) {
+  dealt = Game.from_seed(seed)
+  start = Game.new(dealt.moon, [dealt.probes[0], bystander(), bystander()], dealt.eruptions)
+  var session = Session.new(start), moves: List<Move> = [:down]
+  for wish in wishes.first_items(last_turn) {
+    moves.push(if session.refusal(moves + [wish]) is none { wish } else { :wait })
+  }
+
+  typed = command.spell(moves)
+  foretold = session.respond("forecast {typed}")
+  expect foretold[1..] == session.respond("{typed} wait 48").filter(line => is_news(line))
+}
+
+fn is_news(line: Str) -> Bool { line.starts_with("  Turn ") and line.contains(":") }
+
+// This is the game of the README's example. Skua beats Petrel to ammonia, and then goes on.
+fn after_first_race() -> (Session, List<Text>) {
+  var session = Session.new(Game.from_seed(7))
+  _ = session.respond("down wait 5 up")
+  told = session.respond("wait 6")
+  (session, told)
+}
+
+const overview_after_first_race = """
+  After turn 13 of 48
+  sector  0  1  2  3  4  5  6  7  8  9 10 11 12 13 14 15 16 17 18 19 20 21 22 23
+  1 (+6)  .  .  .  .  .  .  .  .  .  .  .  .  .  .  .  .  .  .  .  .  .  .  .  .
+  2 (+4)  .  .  .  .  .  .  .  *  S  .  .  .  .  .  .  .  .  .  .  .  .  .  .  .
+    (+3)                       E
+  3 (+2)  =  P  .  .  .  .  .  *  .  .  .  .  .  .  .  F  .  .  .  .  .  .  .  .
+  4 (+1)  =  =  .  .  .  .  .  .  .  .  .  .  .  .  .  .  .  .  .  .  .  .  .  .
+
+    Probe         Points  Fuel  Carrying
+    Petrel (you)       0     6  -
+    Skua               6     3  soda
+    Fulmar             0     8  -
+
+    Discovery  Points  Where    Turns
+    soda            2  track 2  12-16  erupting now
+    methane         3  track 3  15-19
+    argon           2  track 2  18-22
+    hydrogen        4  track 2  23-28
+
+  If you coast: next plume on turn 31, next window on turn 25.
+  """
+
+const firsts_after_first_race = """
+  Record of firsts
+    Turn  Probe  Discovery  Points  What it shows
+      11  Skua   ammonia         3  the ocean has its own antifreeze
+      11  Skua   silica          3  there are hot vents on the sea floor
+  """
+
+test "moves are answered with each turn's news, and then the board and a one-line forecast" {
+  (session, told) = after_first_race()
+  expect told[..8] == [
+    "  Turn 8: Skua drops to track 2.",
+    "  Turn 8: Skua crosses the inner plume and collects silica.",
+    "  Turn 10: Skua climbs to track 3.",
+    "  Turn 11: Skua is FIRST to report ammonia (+3), ahead of Petrel.",
+    "  Turn 11: Skua is FIRST to report silica (+3).",
+    "  Turn 12: Skua drops to track 2.",
+    "  Turn 12: Skua crosses the inner plume and collects soda.",
+    "  Turn 13: Petrel is in the window, with nothing new to report.",
+  ]
+  expect told[8..].join("\n") == "\n{overview_after_first_race}"
+  expect session.prompt().starts_with("Your move for turn 14?")
+}
+
+test "each command shows what it names" {
+  var session = after_first_race().0
+  expect session.respond("board").join("\n") == "\n{overview_after_first_race}"
+  expect session.respond("firsts").join("\n") == firsts_after_first_race
+  expect session.respond("map") == board.map(session.contest.state)
+  expect session.respond("help").join("\n") == "{rules}\n\n{commands}"
+  expect session.respond("route") == ["Name a discovery or several, as in: route salt silica"]
+  expect session.respond("spray") == [
+    "  Discovery  Points  Where    Turns",
+    "  soda            2  track 2  12-16  erupting now",
+    "  methane         3  track 3  15-19",
+    "  argon           2  track 2  18-22",
+    "  hydrogen        4  track 2  23-28",
+    "  salt            2  track 2  28-34",
+    "  cyanide         4  track 3  30-35",
+    "  organics        5  track 3  35-41",
+    "  phosphate       6  track 3  38-42",
+  ]
+}
+
+test "a game opens with the map, the help and the board" {
+  var session = Session.new(Game.from_seed(7))
+  greeting = session.greeting()
+  expect greeting
+    == session.respond("map") + [""] + session.respond("help") + session.respond("board")
+  expect greeting.has("At the start")
+  expect greeting.last() == "If you coast: next plume on turn 19, next window on turn 7."
+}
+
+test "leaving shows the record of firsts and the scores" {
+  var session = after_first_race().0
+  expect session.respond("quit").join("\n") == """
+
+    You leave after turn 13 of 48.
+    {firsts_after_first_race}
+
+      Probe         Points  Fuel  Carrying
+      Petrel (you)       0     6  -
+      Skua               6     3  soda
+      Fulmar             0     8  -
+    """
+  expect session.is_finished()
 }
 
 test "any line gets an answer" (line: Text) {
