@@ -29,6 +29,8 @@
   otherwise flown without a pause, until the game ends. An empty line shows the board.
 - The rivals can't see the moves that the player has typed ahead. They expect the cheapest report of
   what's on board. Skua spends fuel more readily than Fulmar.
+- `route` offers a dearer flight only if it reports sooner, or on the same turn with an earlier
+  sample. For several discoveries, it goes by the last report and the total of the samples' turns.
 - Every change of a rival's orbit is announced. Its empty-handed passes of the plume and the window
   are left out of both the news and the forecasts.
 - The end of the input is the same as `quit`.

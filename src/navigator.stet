@@ -12,6 +12,9 @@ pub data Mission {
   competition: List<First> = [],
   // Whether to give up on a flight once it has missed any of the eruptions.
   needs_all: Bool = false,
+  // Whether to keep a flight that burns more than another only to report an earlier sample. That
+  // can win a dead heat, so it matters to a mission that doesn't list its competition.
+  pays_for_early_samples: Bool = false,
 }
 
 pub fn Mission.for_everything(state: Game, team: Team) -> Mission {
@@ -103,25 +106,27 @@ fn Flight.has(self, discovery: Discovery) -> Bool {
 }
 
 // Flights that share this on the same turn have the same prospects, apart from their fuel.
-data Situation { place: Place, cargo: List<Sample>, reported: u64 }
+data Situation { place: Place, cargo: List<Sample>, reported: u64, sampled: Int }
 
-fn Flight.situation(self) -> Situation {
-  reported = @reports.sum(report => u64(1) << Int(report.sample.discovery))
-  Situation { place: @probe.place, cargo: @cargo, reported }
+fn Mission.situation(self, flight: Flight) -> Situation {
+  reported = flight.reports.sum(report => u64(1) << Int(report.sample.discovery))
+  sampled = if @pays_for_early_samples { flight.sampled() } else { 0 }
+  Situation { place: flight.probe.place, cargo: flight.cargo, reported, sampled }
 }
+
+// The total of the turns on which the reported samples were collected.
+pub fn Flight.sampled(self) -> Int { @reports.sum(report => Int(report.sample.turn)) }
 
 // More fuel is better, and after that earlier samples, which win close races.
-fn Flight.merit(self) -> (Int, Int) {
-  (@probe.fuel, -@reports.sum(report => Int(report.sample.turn)))
-}
+fn Flight.merit(self) -> (Int, Int) { (@probe.fuel, -@sampled()) }
 
 // Keeps only the best flight in each situation, which is what makes the search small.
-fn best_of(take flights: List<Flight>) -> List<Flight> {
+fn Mission.best_of(self, take flights: List<Flight>) -> List<Flight> {
   claim every flight in result { (old flights).has(flight) }
 
   var best = Map<Situation, Int>()
   for index, flight in flights {
-    edit held = best.get_or_insert(flight.situation(), index)
+    edit held = best.get_or_insert(@situation(flight), index)
     if flight.merit() > flights[held].merit() { held = index }
   }
 
@@ -138,7 +143,7 @@ pub fn Mission.search(self, state: Game, turns: Size) -> List<Flight> {
   for _ in 0..min(turns, last_turn - state.turn) {
     invariant every flight in frontier { flight.came_from(start) }
 
-    frontier = best_of(@continuations(frontier))
+    frontier = @best_of(@continuations(frontier))
     found.append(frontier.filter(flight => flight.reports.last()?.reported == flight.turn))
   }
 

@@ -12,8 +12,8 @@ import ./tables
 // costs more than the one before it, and would beat it in a race.
 pub fn choices(state: Game, wanted: [Discovery]) -> List<Flight> {
   eruptions = state.eruptions.filter(eruption => wanted.has(eruption.discovery))
-  flights = Mission { team: :petrel, eruptions, needs_all: true }.search(state, last_turn)
-    .filter(flight => flight.reports.size == eruptions.size)
+  mission = Mission { team: :petrel, eruptions, needs_all: true, pays_for_early_samples: true }
+  flights = mission.search(state, last_turn).filter(flight => flight.reports.size == eruptions.size)
 
   var kept = List<Flight>()
   for flight in flights.sorted_by(flight => (fuel_for(flight.moves), timing(flight))) {
@@ -23,9 +23,7 @@ pub fn choices(state: Game, wanted: [Discovery]) -> List<Flight> {
   kept
 }
 
-fn timing(flight: Flight) -> (Int, Int) {
-  (flight.turn, flight.reports.sum(report => Int(report.sample.turn)))
-}
+fn timing(flight: Flight) -> (Int, Int) { (flight.turn, flight.sampled()) }
 
 // How these moves would fare if the rivals kept to their plans.
 fn prospect(state: Game, plans: Courses, moves: [Move], wanted: [Discovery]) -> Text {

@@ -1,5 +1,7 @@
+import ./contest { Contest }
 import ./fixtures { bystander, coast, eruption, probe_at }
-import ./orbit { Fuel }
+import ./orbit { Fuel, Probe }
+import ./record { First, Sample }
 
 const no_plans: Courses = [[], [], []]
 
@@ -38,8 +40,104 @@ test "a route says whether it would beat the rivals' plans" {
     == "     2     5, 5    8, 8  1 of 2  down wait up"
 }
 
+test "a dearer route is offered if its earlier sample would win a dead heat" {
+  // Fulmar collects on turn 8 and reports on turn 11. Both routes end in the same place.
+  start = Game.from_seed(3)
+  expect lines(start, Contest.new(start).plans, [:cyanide])[2..] == [
+    "     2        9      11  beaten  wait 2 down wait 7 up",
+    "     6        8      11  first   wait up down down wait down wait up wait up wait",
+  ]
+}
+
+test "the routes in the README are the ones that are offered" {
+  start = Game.from_seed(7)
+  expect lines(start, Contest.new(start).plans, [:ammonia])[2..] == [
+    "     2        7      13  first  down wait 5 up wait 6",
+    "     4        7      11  first  down wait 5 up wait down wait up",
+    "     6        5      10  first  down wait down up up down wait 3 up",
+  ]
+}
+
 test "there's no route to what's out of reach or already reported" {
   expect lines(alone(1), no_plans, [:salt])
     == ["No route can report salt with the fuel and time that's left."]
   expect lines(coast(alone(2), 10), no_plans, [:silica]) == ["Too late: silica has been reported."]
+}
+
+// The fuel that a flight burns, the turn of its last report, and the total of its samples' turns.
+data Outcome { fuel: Int, reported: Int, sampled: Int }
+
+fn Outcome.is_as_good_as(self, other: Outcome) -> Bool {
+  @fuel <= other.fuel and (@reported, @sampled) <= (other.reported, other.sampled)
+}
+
+// Plays every sequence of the player's moves in the real game, and lists how each one that reports
+// all of these discoveries ends. Two games are merged only if they're exactly the same.
+fn every_outcome(start: Game, wanted: [Discovery]) -> List<Outcome> {
+  var outcomes = List<Outcome>(), states: List<Game> = [start]
+  while not states.is_empty() {
+    var following = List<Game>(), seen = Set<(Probe, List<Sample>, List<First>)>()
+    for state in states {
+      probe = state.probe(:petrel)
+      won = state.record.firsts.filter(first => wanted.has(first.sample.discovery))
+      if won.size == wanted.size {
+        fuel = start.probe(:petrel).fuel - probe.fuel
+        sampled = won.sum(first => Int(first.sample.turn))
+        outcomes.push_unique(Outcome { fuel, reported: state.turn, sampled })
+        continue
+      }
+
+      for move in Move.all {
+        if not state.allows([move, :wait, :wait]) { continue }
+        next = state.next([move, :wait, :wait])
+        key = (next.probe(:petrel), next.record.samples, next.record.firsts)
+        if not seen.has(key) { following.push(next) }
+        seen.add(key)
+      }
+    }
+
+    states = following
+  }
+
+  outcomes
+}
+
+fn unbeaten_outcomes(start: Game, wanted: [Discovery]) -> List<Outcome> {
+  outcomes = every_outcome(start, wanted)
+  outcomes
+    .filter(outcome => outcomes.all(other => other == outcome or not other.is_as_good_as(outcome)))
+    .sorted_by(outcome => outcome.fuel)
+}
+
+fn offered_outcomes(start: Game, wanted: [Discovery]) -> List<Outcome> {
+  choices(start, wanted).map(flight => Outcome {
+    fuel: fuel_for(flight.moves),
+    reported: flight.turn,
+    sampled: flight.reports.sum(report => Int(report.sample.turn)),
+  })
+}
+
+// A deal with the rivals out of the way, and only this eruption of it and the next.
+fn solo(seed: Int, index: Size) -> Game {
+  dealt = Game.from_seed(seed)
+  Game.new(dealt.moon, [dealt.probes[0], bystander(), bystander()], dealt.eruptions[index..][..2])
+}
+
+test "no way to a discovery is cheaper, quicker or sampled sooner than the routes" {
+  seed = each(0..18)
+  start = solo(seed, seed % 9)
+  wanted = [start.eruptions[0].discovery]
+  expect offered_outcomes(start, wanted) == unbeaten_outcomes(start, wanted)
+}
+
+test "the same goes in mid-game, with one sample on board and another to collect" {
+  dealt = solo(each(0..4), each(1, 6))
+  (held, next) = (dealt.eruptions[0].discovery, dealt.eruptions[1].discovery)
+  route = choices(dealt, [held])[0]
+  moves = route.moves[..route.reports[0].sample.turn]
+  start = fixtures.play(dealt, moves.map(move => [move, :wait, :wait]))
+  expect start.record.has_sample(:petrel, held) and not start.record.is_credited(held)
+
+  wanted: List<Discovery> = each([held], [next], [held, next])
+  expect offered_outcomes(start, wanted) == unbeaten_outcomes(start, wanted)
 }
