@@ -1,7 +1,9 @@
 // Small games for the other modules' tests.
+import random
+import ./forecast { Courses }
 import ./game { Game, Orders }
-import ./orbit { Fuel, Place, Probe, Sector, Track }
-import ./plume { Discovery, Eruption, Side, Turn }
+import ./orbit { Fuel, Move, Place, Probe, Sector, Track }
+import ./plume { Discovery, Eruption, Side, Turn, last_turn }
 
 pub fn probe_at(track: Track, sector: Sector, fuel: Fuel) -> Probe {
   Probe { place: Place { track, sector }, fuel }
@@ -31,3 +33,43 @@ pub fn play(start: Game, turns: [Orders]) -> Game {
 }
 
 pub fn coast(start: Game, turns: Int) -> Game { play(start, List.filled(turns, game.all_wait)) }
+
+// A game that's under way, with random courses from there to its last turn. The probes start close
+// to the moon and to each other, so that many of these games have cargo, races and dead heats.
+pub fn crowded(seed: Int) -> (Game, Courses) {
+  var rng = random.new(seed), eruptions = List<Eruption>()
+  for index, discovery in Discovery.all.first_items(6) {
+    from = rng.between(1, 1 + index * index)
+    eruptions.push(eruption(discovery, Side.all[rng.below(2)], from, from + rng.below(12)))
+  }
+
+  moon = rng.below(24)
+  probes = [near(moon, edit rng), near(moon, edit rng), near(moon, edit rng)]
+  var state = Game.new(moon, probes, eruptions)
+  opening = courses(state, edit rng)
+  for step in 0..rng.below(12) { state = play(state, [forecast.orders_at(opening, step)]) }
+  onward = courses(state, edit rng)
+  (state, onward)
+}
+
+// The probe will meet the moon within five turns, if it coasts.
+fn near(moon: Sector, edit rng: random.Rng) -> Probe {
+  gap = rng.between(1, 5)
+  (track, offset) = if rng.below(3) == 0 { (2, -gap) } else { (3, gap) }
+  probe_at(track, (moon + offset).floor_mod(24), rng.between(2, 8))
+}
+
+fn courses(state: Game, edit rng: random.Rng) -> Courses {
+  var all: Courses = [[], [], []]
+  for i, start in state.probes {
+    var probe = start
+    for _ in state.turn..last_turn {
+      wish = if rng.below(5) == 0 { Move.all[rng.below(3)] } else { Move.wait }
+      move = if probe.refusal(wish) is none { wish } else { Move.wait }
+      all[i].push(move)
+      probe = probe.after(move)
+    }
+  }
+
+  all
+}

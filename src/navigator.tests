@@ -1,4 +1,5 @@
-import ./fixtures { bystander, coast, eruption, play, probe_at }
+import ./fixtures { bystander, coast, crowded, eruption, play, probe_at }
+import ./forecast { Courses }
 import ./orbit { Fuel }
 
 fn alone(probe: Probe, take eruptions: List<Eruption>) -> Game {
@@ -68,4 +69,100 @@ test "the search finds what trying every sequence of moves finds" {
 
   expect not expected.is_empty()
   expect found == expected
+}
+
+// The team's mission against the reports that the others' courses would make.
+fn against(state: Game, team: Team, courses: Courses) -> Mission {
+  competition = Team.all.filter(other => other != team).flat_map(other => {
+    Mission.for_everything(state, other).follow(state, courses[Int(other)]).reports
+  })
+
+  Mission { ..Mission.for_everything(state, team), competition }
+}
+
+// The team's credits since the start, apart from any that took more than timing to settle.
+fn clear_wins(start: Game, end: Game, mission: Mission) -> List<First> {
+  end.record.firsts[start.record.firsts.size..].filter(first => {
+    first.sample.team == mission.team and not mission.competition.any(other => {
+      other.sample.discovery == first.sample.discovery
+        and other.sample.turn == first.sample.turn
+        and other.reported == first.reported
+    })
+  })
+}
+
+test "in mid-game, a flight's reports are the races that the game then gives it" {
+  var from_cargo = 0, lost = 0, won_by_sample = 0, tied = 0
+  for seed in 0..600 {
+    (start, courses) = crowded(seed)
+    end = forecast.future(start, courses).last() else panic("a future is never empty")
+    for team in Team.all {
+      mission = against(start, team, courses)
+      reports = mission.follow(start, courses[Int(team)]).reports
+      expect (seed, reports) == (seed, clear_wins(start, end, mission))
+
+      from_cargo += reports.count(report => report.sample.turn <= start.turn)
+      lost += end.record.samples.count(sample => {
+        sample.team == team and end.record.firsts.any(first => {
+          first.sample.discovery == sample.discovery and first.sample.team != team
+        })
+      })
+
+      won_by_sample += reports.count(report => mission.competition.any(other => {
+        other.sample.discovery == report.sample.discovery and other.reported == report.reported
+      }))
+
+      tied += end.record.firsts[start.record.firsts.size..].count(first => {
+        first.sample.team == team and not reports.has(first)
+      })
+    }
+  }
+
+  // The games have to keep reaching the cases that this test is for.
+  expect from_cargo >= 10 and lost >= 10 and won_by_sample >= 10 and tied >= 10
+}
+
+// Like try_everything, but for Skua, while the others fly their courses.
+fn try_racing(
+  start: Game,
+  state: Game,
+  courses: Courses,
+  mission: Mission,
+  edit best: Map<(Int, Int), Int>,
+) {
+  wins = clear_wins(start, state, mission)
+  if wins.last()?.reported == state.turn {
+    points = wins.sum(first => first.sample.discovery.points)
+    edit fuel = best.get_or_insert((state.turn, points), 0)
+    fuel = max(fuel, state.probe(:skua).fuel)
+  }
+
+  if state.turn == start.turn + 7 { return }
+  var orders = forecast.orders_at(courses, state.turn - start.turn)
+  for move in Move.all {
+    orders[Int(Team.skua)] = move
+    if state.allows(orders) {
+      try_racing(start, state.next(orders), courses, mission, edit best)
+    }
+  }
+}
+
+test "in mid-game, the search finds the races that trying every sequence of moves wins" {
+  var games_with_wins = 0
+  for seed in 0..40 {
+    (start, courses) = crowded(seed)
+    mission = against(start, :skua, courses)
+    var expected = Map<(Int, Int), Int>(), found = Map<(Int, Int), Int>()
+    try_racing(start, start, courses, mission, edit expected)
+    for flight in mission.search(start, 7) {
+      points = flight.reports.sum(report => report.sample.discovery.points)
+      edit fuel = found.get_or_insert((flight.turn, points), 0)
+      fuel = max(fuel, flight.probe.fuel)
+    }
+
+    expect (seed, found) == (seed, expected)
+    if not expected.is_empty() { games_with_wins += 1 }
+  }
+
+  expect games_with_wins >= 10
 }
