@@ -55,13 +55,20 @@ pub fn Game.allows(self, orders: Orders) -> Bool {
 pub fn Game.next(self, orders: Orders) -> Game {
   require @allows(orders)
 
-  claim result.turn == @turn + 1 and result.moon == orbit.ahead(@moon, orbit.moon_speed)
+  claim result.turn == @turn + 1 and result.moon == (@moon + 3) % 24
   claim result.eruptions == @eruptions
 
   // Only a probe's own move affects its place and its fuel.
   claim every i in 0..team_count { result.probes[i] == @probes[i].after(orders[i]) }
   claim every i in 0..team_count { 0 <= result.probes[i].fuel <= @probes[i].fuel }
   claim result.record.firsts.starts_with(@record.firsts)
+
+  // Points are never lost, and are only gained in the window.
+  claim every team: Team {
+    result.record.points(team) == @record.points(team)
+      or (result.record.points(team) > @record.points(team)
+        and result.probe(team).place.is_in_window())
+  }
 
   // No sample is lost, and a new one comes only from spray that the probe is in on this turn.
   claim result.record.samples.starts_with(@record.samples)
@@ -135,7 +142,18 @@ fn Game.samples_for(self, team: Team) -> List<Sample> {
 
 // The teams with the most points and, among those, the most fuel left.
 pub fn Game.leaders(self) -> List<Team> {
+  claim not result.is_empty()
+  claim every team: Team {
+    result.has(team)
+      == (not (@is_behind(team, :petrel) or @is_behind(team, :skua) or @is_behind(team, :fulmar)))
+  }
+
   Team.all.filter(team => Team.all.all(other => @standing(other) <= @standing(team)))
+}
+
+pub spec fn Game.is_behind(self, team: Team, other: Team) -> Bool {
+  gap = @record.points(other) - @record.points(team)
+  gap > 0 or (gap == 0 and @probes[Int(other)].fuel > @probes[Int(team)].fuel)
 }
 
 pub fn Game.standing(self, team: Team) -> (Int, Int) { (@record.points(team), @probe(team).fuel) }

@@ -39,7 +39,11 @@ pub fn Place.is_in_plume(self, moon: Sector) -> Bool { @sector == moon and 2 <= 
 
 // Saturn's radio noise drowns out the inner tracks. The window is two sectors wide, so that a probe
 // on track 3 can't jump over it.
-pub fn Place.is_in_window(self) -> Bool { @track >= 3 and @sector <= 1 }
+pub fn Place.is_in_window(self) -> Bool {
+  claim result == (@track is 3 | 4 and @sector is 0 | 1)
+
+  @track >= 3 and @sector <= 1
+}
 
 pub table Move | climb: Int | fuel: Int {
   wait         | 0          | 0
@@ -72,7 +76,15 @@ pub fn Probe.after(self, move: Move) -> Probe {
 
   claim 0 <= result.fuel <= @fuel
   claim result.fuel == if result.place.track == @place.track { @fuel } else { @fuel - 1 }
-  claim (result.place.track == @place.track) == (move == :wait)
+
+  // The numbers are written out again, so that a slip in a table above is caught.
+  claim result.place.track == match move {
+    :wait => @place.track
+    :down => @place.track - 1
+    :up => @place.track + 1
+  }
+
+  claim result.place.sector == (@place.sector + [6, 4, 2, 1][result.place.track - 1]) % 24
 
   track = @place.track + move.climb
   Probe {

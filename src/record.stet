@@ -45,7 +45,19 @@ pub fn Record.cargo(self, team: Team) -> List<Sample> {
 }
 
 pub fn Record.points(self, team: Team) -> Int {
+  claim result == @firsts.sum(first => if first.sample.team == team {
+    first.sample.discovery.points
+  } else {
+    0
+  })
+
   @firsts.filter(first => first.sample.team == team).sum(first => first.sample.discovery.points)
+}
+
+// Each first's points go to exactly one team.
+pub proof fn points_add_up(record: Record) {
+  claim record.points(:petrel) + record.points(:skua) + record.points(:fulmar)
+    == record.firsts.sum(first => first.sample.discovery.points)
 }
 
 // Keeps the sample, unless the team already has one or the discovery has been credited.
@@ -69,6 +81,11 @@ pub fn Record.transmit(edit self, senders: [Team], turn: Turn) {
   // Only a sender gets a new one.
   claim every first in @firsts {
     (old @firsts).has(first) or (senders.has(first.sample.team) and first.reported == turn)
+  }
+
+  claim every team: Team {
+    @points(team) == (old self).points(team)
+      or (@points(team) > (old self).points(team) and senders.has(team))
   }
 
   // Nothing that's sent is left for a later probe to claim.
