@@ -2,7 +2,7 @@
 import random
 import ./orbit { Move, Place, Probe, Sector }
 import ./plume { Eruption, Turn, last_turn }
-import ./record { Record, Sample, Team, team_count }
+import ./record { Record, Sample, Team, is_ranked, team_count, wins_dead_heat }
 
 // One move for each team, in the order of Team.all.
 pub type Orders = [Move; team_count]
@@ -16,6 +16,9 @@ pub type Game {
   pub readonly eruptions: List<Eruption>,
   pub readonly record: Record,
 }
+  claim every sample in @record.samples { sample.turn <= @turn }
+  claim every first in @record.firsts { first.reported <= @turn }
+  claim is_ranked(@record.samples, @record.firsts)
 
 pub fn Game.new(moon: Sector, probes: [Probe; team_count], take eruptions: List<Eruption>) -> Game {
   Game { turn: 0, moon, probes, eruptions, record: Record.new() }
@@ -96,12 +99,23 @@ pub fn Game.next(self, orders: Orders) -> Game {
     }
   }
 
+  // Nobody else in the window has a sample that should have won the dead heat.
+  claim every first in result.record.firsts {
+    every sample in result.record.samples {
+      if first.reported == result.turn
+          and sample.discovery == first.sample.discovery
+          and result.probe(sample.team).place.is_in_window() {
+        not wins_dead_heat(result.record.firsts, sample, first.sample)
+      }
+    }
+  }
+
   var game = copy self
   game.turn += 1
   game.moon = orbit.ahead(@moon, orbit.moon_speed)
   for i in 0..team_count { game.probes[i] = @probes[i].after(orders[i]) }
 
-  for sample in game.samples_in_reach() { game.record.collect(sample) }
+  game.record.collect_all(game.samples_in_reach())
   senders = Team.all.filter(team => game.probe(team).place.is_in_window())
   game.record.transmit(senders, game.turn)
   game
@@ -119,16 +133,40 @@ pub spec fn Game.is_in_reach(self, sample: Sample) -> Bool {
 
 // The team with fewer points comes first, which decides a dead heat in its favor.
 fn Game.samples_in_reach(self) -> List<Sample> {
+  claim if every first in @record.firsts { first.reported < @turn } {
+    is_ranked(result, @record.firsts)
+  }
+
   claim every sample in result { @is_in_reach(sample) }
   claim every sample: Sample {
     if @is_in_reach(sample) { result.has(sample) }
   }
 
-  Team.all.sorted_by(team => @record.points(team)).flat_map(team => @samples_for(team))
+  teams = @underdogs_first()
+  prove teams.flat_map(team => @samples_for(team))
+    == @samples_for(teams[0]) + @samples_for(teams[1]) + @samples_for(teams[2])
+  prove if every first in @record.firsts { first.reported < @turn } {
+    every team: Team {
+      record.points_before(@record.firsts, team, @turn) == @record.points(team)
+    }
+  }
+
+  teams.flat_map(team => @samples_for(team))
+}
+
+fn Game.underdogs_first(self) -> List<Team> {
+  claim result.size == team_count and every team: Team { result.has(team) }
+  claim every i in 0..result.size {
+    every j in 0..i {
+      (@record.points(result[j]), Int(result[j])) <= (@record.points(result[i]), Int(result[i]))
+    }
+  }
+
+  Team.all.sorted_by(team => (@record.points(team), Int(team)))
 }
 
 fn Game.samples_for(self, team: Team) -> List<Sample> {
-  claim every sample in result { @is_in_reach(sample) }
+  claim every sample in result { sample.team == team and @is_in_reach(sample) }
   claim every sample: Sample {
     if sample.team == team and @is_in_reach(sample) { result.has(sample) }
   }

@@ -60,6 +60,29 @@ pub proof fn points_add_up(record: Record) {
     == record.firsts.sum(first => first.sample.discovery.points)
 }
 
+// The team's points as this turn began.
+pub spec fn points_before(firsts: [First], team: Team, turn: Int) -> Int {
+  firsts.sum(first => if first.sample.team == team and first.reported < turn {
+    first.sample.discovery.points
+  } else {
+    0
+  })
+}
+
+// Whether `a` would beat `b` if both were reported on one turn. The earlier sample wins, then the
+// team that had fewer points when they were collected, and then the first team in order.
+pub spec fn wins_dead_heat(firsts: [First], a: Sample, b: Sample) -> Bool {
+  gap = points_before(firsts, b.team, b.turn) - points_before(firsts, a.team, a.turn)
+  a.turn < b.turn or (a.turn == b.turn and (gap > 0 or (gap == 0 and Int(a.team) < Int(b.team))))
+}
+
+// No sample comes after one that it would beat in a dead heat.
+pub spec fn is_ranked(samples: [Sample], firsts: [First]) -> Bool {
+  every i in 0..samples.size {
+    every j in 0..i { not wins_dead_heat(firsts, samples[i], samples[j]) }
+  }
+}
+
 // Keeps the sample, unless the team already has one or the discovery has been credited.
 pub fn Record.collect(edit self, sample: Sample) {
   claim @firsts == old @firsts
@@ -68,6 +91,25 @@ pub fn Record.collect(edit self, sample: Sample) {
 
   if @is_credited(sample.discovery) { return }
   if not @has_sample(sample.team, sample.discovery) { @samples.push(sample) }
+}
+
+// Collects a turn's samples in this order, which is the one that decides their dead heats.
+pub fn Record.collect_all(edit self, fresh: [Sample]) {
+  claim @firsts == old @firsts and @samples.starts_with(old @samples)
+  claim every sample in @samples { (old @samples).has(sample) or fresh.has(sample) }
+  claim every sample in fresh {
+    @is_credited(sample.discovery) or @has_sample(sample.team, sample.discovery)
+  }
+
+  claim if is_ranked(old @samples, @firsts)
+      and is_ranked(fresh, @firsts)
+      and every held in old @samples {
+        every sample in fresh { held.turn < sample.turn }
+      } {
+    is_ranked(@samples, @firsts)
+  }
+
+  for sample in fresh { @collect(sample) }
 }
 
 // The senders transmit all that they collected before this turn. If two of them send the same
@@ -86,6 +128,23 @@ pub fn Record.transmit(edit self, senders: [Team], turn: Turn) {
   claim every team: Team {
     @points(team) == (old self).points(team)
       or (@points(team) > (old self).points(team) and senders.has(team))
+  }
+
+  // Of the samples of one discovery that are sent together, the first in the list gets the credit.
+  claim every first in @firsts {
+    (old @firsts).has(first)
+      or @samples.first_where(
+        sample => senders.has(sample.team)
+          and sample.turn < turn
+          and sample.discovery == first.sample.discovery
+      ) == first.sample
+  }
+
+  // What the teams had before this turn stays the same.
+  claim every team: Team {
+    every earlier in 0..=turn {
+      points_before(@firsts, team, earlier) == points_before(old @firsts, team, earlier)
+    }
   }
 
   // Nothing that's sent is left for a later probe to claim.
