@@ -1,5 +1,7 @@
 // Searches the moves that one probe could make, many turns ahead, for those that end in a report.
-import ./game { Game }
+part agreement
+
+import ./game { Game, Orders }
 import ./orbit { Move, Place, Probe, Sector, fuel_for }
 import ./plume { Discovery, Eruption, Turn, last_turn }
 import ./record { First, Sample, Team }
@@ -68,6 +70,9 @@ fn Mission.advance(self, take flight: Flight, move: Move) -> Flight {
     if (old flight).came_from(start) { result.came_from(start) }
   }
 
+  claim result.turn == (old flight).turn + 1 and result.moon == ((old flight).moon + 3) % 24
+  claim @reports_follow(old flight, result) and @cargo_follows(old flight, result)
+
   var next = flight
   next.turn += 1
   next.moon = orbit.ahead(next.moon, orbit.moon_speed)
@@ -95,6 +100,8 @@ fn Mission.advance(self, take flight: Flight, move: Move) -> Flight {
 
 // Where these moves would take the probe, and what it would report on the way.
 pub fn Mission.follow(self, state: Game, moves: [Move]) -> Flight {
+  proved require @suits(state)
+
   var flight = @launch(state)
   for move in moves { flight = @advance(flight, move) }
   flight
@@ -136,6 +143,8 @@ fn Mission.best_of(self, take flights: List<Flight>) -> List<Flight> {
 // The flights of at most `turns` moves whose last move makes a report, with the cheapest way to
 // each outcome among them. They're in order of length.
 pub fn Mission.search(self, state: Game, turns: Size) -> List<Flight> {
+  proved require @suits(state)
+
   claim every flight in result { state.probe(@team).can_finish(flight.moves) }
 
   spec start = state.probe(@team)

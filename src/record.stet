@@ -24,6 +24,12 @@ pub type Record { pub readonly samples: List<Sample>, pub readonly firsts: List<
   claim every i in 0..@firsts.size {
     every j in 0..i { @firsts[i].sample.discovery != @firsts[j].sample.discovery }
   }
+  // A team has at most one sample of a discovery.
+  claim every a in @samples {
+    every b in @samples {
+      if a.team == b.team and a.discovery == b.discovery { a == b }
+    }
+  }
   // Nobody is credited with something that they hadn't already collected.
   claim every first in @firsts {
     @samples.has(first.sample) and first.sample.turn < first.reported

@@ -11,6 +11,8 @@ import ./tables
 // The flights that report all of these discoveries, from the cheapest to the quickest. Each one
 // costs more than the one before it, and would beat it in a race.
 pub fn choices(state: Game, wanted: [Discovery]) -> List<Flight> {
+  proved require every discovery in wanted { not state.record.is_credited(discovery) }
+
   eruptions = state.eruptions.filter(eruption => wanted.has(eruption.discovery))
   mission = Mission { team: :petrel, eruptions, needs_all: true, pays_for_early_samples: true }
   flights = mission.search(state, last_turn).filter(flight => flight.reports.size == eruptions.size)
