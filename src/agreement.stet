@@ -32,7 +32,7 @@ pub spec fn Mission.suits(self, state: Game) -> Bool {
 }
 
 fn Mission.step_both(self, flight: Flight, state: Game, orders: Orders) -> (Flight, Game) {
-  proved require @mirrors(flight, state)
+  proved require @mirrors(flight, state) and state.allows(orders)
 
   claim @mirrors(result.0, result.1)
 

@@ -2,7 +2,7 @@
 import ./forecast { Courses }
 import ./game { Game }
 import ./navigator { Mission }
-import ./orbit { Move, Probe, climb_of, fuel_for }
+import ./orbit { Move, Probe, climb_of, fuel_for, rest_can_be_finished }
 import ./plume { last_turn }
 import ./record { First, Team, rivals, team_count }
 import ./rival
@@ -14,6 +14,8 @@ pub type Contest { pub readonly state: Game, pub readonly plans: Courses }
   claim every i in 0..team_count { fuel_for(@plans[i]) <= @state.probes[i].fuel }
   // Nor would any of its moves be refused for another reason.
   claim every i in 0..team_count { @state.probes[i].can_finish(@plans[i]) }
+  // And the game has enough turns left for it.
+  claim every i in 0..team_count { @plans[i].size <= last_turn - @state.turn }
 
 pub fn Contest.new(take state: Game) -> Contest {
   var contest = Contest { state, plans: [[], [], []] }
@@ -23,6 +25,9 @@ pub fn Contest.new(take state: Game) -> Contest {
 
 // Plays one turn. The rivals chose their moves before they could see the player's.
 pub fn Contest.play(edit self, move: Move) {
+  proved require not @state.is_over() and @state.probe(:petrel).refusal(move) is none
+
+  claim @state.probe(:petrel) == (old @state).probe(:petrel).after(move)
   claim @state == (old @state).next(orders(old @plans, move))
 
   // Each rival makes its plan's first move, and keeps the rest.
@@ -39,15 +44,6 @@ fn orders(plans: Courses, move: Move) -> game.Orders {
 
 fn after_first(plan: [Move]) -> List<Move> {
   if plan.is_empty() { [] } else { plan[1..] }
-}
-
-// A plan's first move is never refused, and leaves the probe able to fly the rest.
-proof fn rest_can_be_finished(probe: Probe, plan: [Move]) {
-  require probe.can_finish(plan)
-
-  claim if plan.size > 0 {
-    probe.refusal(plan[0]) is none and probe.after(plan[0]).can_finish(plan[1..])
-  }
 }
 
 // Plans are public, so each rival knows the other's latest.

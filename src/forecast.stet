@@ -2,7 +2,7 @@
 // rules that could drift from the real ones.
 import ./game { Game, Orders }
 import ./news
-import ./orbit { Move }
+import ./orbit { Move, Probe }
 import ./record { team_count }
 
 // The moves that each team will make, in the order of Team.all. After its last, a probe coasts.
@@ -16,8 +16,27 @@ pub fn orders_at(courses: Courses, step: Size) -> Orders {
   ]
 }
 
+pub spec fn can_all_finish(state: Game, courses: Courses) -> Bool {
+  every i in 0..team_count { state.probes[i].can_finish(courses[i]) }
+}
+
+spec fn rest_of(course: [Move], step: Int) -> [Move] {
+  if 0 <= step < course.size { course[step..] } else { [] }
+}
+
+proof fn next_move_is_allowed(probe: Probe, course: [Move], step: Size) {
+  require probe.can_finish(rest_of(course, step))
+
+  claim probe.refusal(course.get(step) else :wait) is none
+    and probe.after(course.get(step) else :wait).can_finish(rest_of(course, step + 1))
+
+  orbit.rest_can_be_finished(probe, rest_of(course, step))
+}
+
 // Every state from this one to the end of the game, if the probes fly these courses.
 pub fn future(start: Game, courses: Courses) -> List<Game> {
+  proved require can_all_finish(start, courses)
+
   claim result.size > 0 and result[0] == start and result[result.size - 1].is_over()
   claim every k in 0..result.size { result[k].turn == start.turn + k }
   claim every k in 0..result.size - 1 {
@@ -27,7 +46,14 @@ pub fn future(start: Game, courses: Courses) -> List<Game> {
 
   var states: List<Game> = [start]
   while not states[states.size - 1].is_over() {
+    invariant states.size > 0 and every i in 0..team_count {
+      states[states.size - 1].probes[i].can_finish(rest_of(courses[i], states.size - 1))
+    }
+
     step = states.size - 1
+    proof next_move_is_allowed(states[step].probes[0], courses[0], step)
+    proof next_move_is_allowed(states[step].probes[1], courses[1], step)
+    proof next_move_is_allowed(states[step].probes[2], courses[2], step)
     states.push(states[step].next(orders_at(courses, step)))
   }
 
@@ -35,7 +61,11 @@ pub fn future(start: Game, courses: Courses) -> List<Game> {
 }
 
 // The future if the player makes these moves, and nobody changes orbit otherwise.
-pub fn outlook(start: Game, moves: [Move]) -> List<Game> { future(start, [moves, [], []]) }
+pub fn outlook(start: Game, moves: [Move]) -> List<Game> {
+  proved require start.probe(:petrel).can_finish(moves)
+
+  future(start, [moves, [], []])
+}
 
 // Plays this many turns in which nobody changes orbit, and returns true if the forecast that was
 // made at the start has the same turn, with the same events. It's here to be proved.
@@ -57,6 +87,8 @@ pub fn comes_true(start: Game, turns: Size) -> Bool {
 }
 
 pub fn lines(start: Game, moves: [Move]) -> List<Text> {
+  proved require start.probe(:petrel).can_finish(moves)
+
   heading = if changes_orbit(moves) {
     "Forecast, if you fly that and nobody else changes orbit"
   } else {
@@ -68,6 +100,8 @@ pub fn lines(start: Game, moves: [Move]) -> List<Text> {
 
 // This one is less sure, since a rival may change its plan.
 pub fn planned_lines(start: Game, courses: Courses) -> List<Text> {
+  proved require can_all_finish(start, courses)
+
   heading = if changes_orbit(courses[0]) {
     "If you fly that and they keep to their plans"
   } else {

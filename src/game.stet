@@ -54,9 +54,16 @@ pub fn Game.allows(self, orders: Orders) -> Bool {
   not @is_over() and Team.all.all(team => @probe(team).refusal(orders[Int(team)]) is none)
 }
 
+// Since the earlier state, no probe has gained fuel and no credit has been taken back.
+pub spec fn Game.comes_after(self, earlier: Game) -> Bool {
+  @record.firsts.starts_with(earlier.record.firsts)
+    and every i in 0..team_count { @probes[i].fuel <= earlier.probes[i].fuel }
+}
+
 // The game one turn later. Everyone moves at once, and then collects or transmits where they stop.
 pub fn Game.next(self, orders: Orders) -> Game {
   require @allows(orders)
+  proved require @allows(orders)
 
   claim result.turn == @turn + 1 and result.moon == (@moon + 3) % 24
   claim result.eruptions == @eruptions

@@ -146,11 +146,12 @@ pub fn Mission.search(self, state: Game, turns: Size) -> List<Flight> {
   proved require @suits(state)
 
   claim every flight in result { state.probe(@team).can_finish(flight.moves) }
+  claim every flight in result { flight.moves.size <= last_turn - state.turn }
 
   spec start = state.probe(@team)
   var frontier: List<Flight> = [@launch(state)], found = List<Flight>()
-  for _ in 0..min(turns, last_turn - state.turn) {
-    invariant every flight in frontier { flight.came_from(start) }
+  for done in 0..min(turns, last_turn - state.turn) {
+    invariant every flight in frontier { flight.came_from(start) and flight.moves.size == done }
 
     frontier = @best_of(@continuations(frontier))
     found.append(frontier.filter(flight => flight.reports.last()?.reported == flight.turn))
@@ -168,6 +169,10 @@ fn Mission.continuations(self, flights: [Flight]) -> List<Flight> {
     if every flight in flights { flight.came_from(start) } {
       every flight in result { flight.came_from(start) }
     }
+  }
+
+  claim every next in result {
+    any flight in flights { next.moves.size == flight.moves.size + 1 }
   }
 
   var longer = List<Flight>()

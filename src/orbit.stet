@@ -119,3 +119,12 @@ pub fn Probe.course_refusal(self, moves: [Move]) -> Refusal? {
 
   none
 }
+
+// A plan's first move is never refused, and leaves the probe able to fly the rest.
+pub proof fn rest_can_be_finished(probe: Probe, plan: [Move]) {
+  require probe.can_finish(plan)
+
+  claim if plan.size > 0 {
+    probe.refusal(plan[0]) is none and probe.after(plan[0]).can_finish(plan[1..])
+  }
+}

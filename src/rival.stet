@@ -36,9 +36,9 @@ fn worth(flight: Flight, price: Int) -> Int {
 // Returns the moves that the team should fly from here, given the reports that it expects of the
 // others. It keeps its current plan unless another is better, and coasts if none is worth the fuel.
 pub fn choose_plan(state: Game, team: Team, current: [Move], competition: [First]) -> List<Move> {
-  proved require state.probe(team).can_finish(current)
+  proved require state.probe(team).can_finish(current) and current.size <= last_turn - state.turn
 
-  claim state.probe(team).can_finish(result)
+  claim state.probe(team).can_finish(result) and result.size <= last_turn - state.turn
 
   mission = Mission { ..Mission.for_everything(state, team), competition }
   price = fuel_price(team, state.turn)

@@ -13,6 +13,9 @@ import ./tables
 pub fn choices(state: Game, wanted: [Discovery]) -> List<Flight> {
   proved require every discovery in wanted { not state.record.is_credited(discovery) }
 
+  // The player is never offered a route that would be refused.
+  claim every flight in result { state.probe(:petrel).can_finish(flight.moves) }
+
   eruptions = state.eruptions.filter(eruption => wanted.has(eruption.discovery))
   mission = Mission { team: :petrel, eruptions, needs_all: true, pays_for_early_samples: true }
   flights = mission.search(state, last_turn).filter(flight => flight.reports.size == eruptions.size)
@@ -29,6 +32,8 @@ fn timing(flight: Flight) -> (Int, Int) { (flight.turn, flight.sampled()) }
 
 // How these moves would fare if the rivals kept to their plans.
 fn prospect(state: Game, plans: Courses, moves: [Move], wanted: [Discovery]) -> Text {
+  proved require forecast.can_all_finish(state, plans) and state.probe(:petrel).can_finish(moves)
+
   states = forecast.future(state, [moves, plans[1], plans[2]])
   wins = states[states.size - 1].record.firsts.count(
     first => first.sample.team == :petrel and wanted.has(first.sample.discovery)
@@ -43,6 +48,8 @@ fn prospect(state: Game, plans: Courses, moves: [Move], wanted: [Discovery]) -> 
 }
 
 pub fn lines(state: Game, plans: Courses, wanted: [Discovery]) -> List<Text> {
+  proved require forecast.can_all_finish(state, plans)
+
   if wanted.first_where(discovery => state.record.is_credited(discovery)) is some(gone) {
     return ["Too late: {gone.name} has been reported."]
   }

@@ -39,6 +39,8 @@ const commands = """
   """
 
 pub type Session { contest: Contest, has_quit: Bool = false }
+  // Nothing that the player types can refill a tank or take back a credit.
+  claim every method { @contest.state.comes_after(old @contest.state) }
 
 pub fn Session.new(take state: Game) -> Session { Session { contest: Contest.new(state) } }
 
@@ -77,10 +79,15 @@ pub fn Session.quit(edit self) -> List<Text> {
 
 // Makes all of the moves, or none of them. Any that would come after the end aren't played.
 fn Session.fly(edit self, moves: [Move]) -> List<Text> {
+  proved require not @contest.state.is_over()
+
   if @refusal(moves) is some(reason) { return [objection(reason)] }
 
   var lines = List<Text>()
-  for move in moves {
+  for at, move in moves {
+    invariant not @contest.state.is_over() and @contest.state.probe(:petrel).can_finish(moves[at..])
+
+    proof orbit.rest_can_be_finished(@contest.state.probe(:petrel), moves[at..])
     before = copy @contest.state
     @contest.play(move)
     lines.append(news.rival_burns(before, @contest.state))
