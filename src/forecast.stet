@@ -9,6 +9,10 @@ import ./record { team_count }
 pub type Courses = [List<Move>; team_count]
 
 pub fn orders_at(courses: Courses, step: Size) -> Orders {
+  claim every i in 0..team_count {
+    result[i] == if step < courses[i].size { courses[i][step] } else { :wait }
+  }
+
   [
     courses[0].get(step) else :wait,
     courses[1].get(step) else :wait,
@@ -67,18 +71,21 @@ pub fn outlook(start: Game, moves: [Move]) -> List<Game> {
   future(start, [moves, [], []])
 }
 
-// Plays this many turns in which nobody changes orbit, and returns true if the forecast that was
-// made at the start has the same turn, with the same events. It's here to be proved.
-pub fn comes_true(start: Game, turns: Size) -> Bool {
+// Plays this many turns in which the player makes these moves and nobody changes orbit otherwise.
+// Returns true if the forecast that was made at the start has the same turn, with the same events.
+// It's here to be proved.
+pub fn comes_true(start: Game, moves: [Move], turns: Size) -> Bool {
+  proved require start.probe(:petrel).can_finish(moves)
+
   claim result
 
-  foretold = outlook(start, [])
+  foretold = outlook(start, moves)
   var state = start
   for step in 0..turns {
     invariant step < foretold.size and state == foretold[step]
 
     if state.is_over() { return step == foretold.size - 1 }
-    state = state.next(game.all_wait)
+    state = state.next([if step < moves.size { moves[step] } else { :wait }, :wait, :wait])
   }
 
   turns < foretold.size

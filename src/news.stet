@@ -1,7 +1,8 @@
 // What happened on a turn, and how it's told.
 import ./game { Game }
+import ./orbit { Place }
 import ./plume { Discovery, Side }
-import ./record { Team }
+import ./record { First, Sample, Team }
 
 pub type Event =
   | flyby(team: Team, side: Side, collected: List<Discovery>)
@@ -10,8 +11,24 @@ pub type Event =
 
 // The events of the turn that led to this state.
 pub fn events(state: Game) -> List<Event> {
+  // Nothing is made up, and no flyby, sample or first is left out.
+  claim every event in result { has_happened(event, state) }
+  claim every team: Team {
+    if state.probe(team).place.is_in_plume(state.moon) {
+      result.any(event => event is :flyby(who, _, _) and who == team)
+    }
+  }
+
+  claim every first in state.record.firsts {
+    if first.reported == state.turn { announces(result, first) }
+  }
+
   var found = List<Event>()
-  for team in Team.all {
+  for at, team in Team.all {
+    invariant every first in state.record.firsts {
+      if first.reported == state.turn and Int(first.sample.team) < at { announces(found, first) }
+    }
+
     place = state.probe(team).place
     if place.is_in_plume(state.moon) {
       side = if place.track == Side.inner.track { Side.inner } else { Side.outer }
@@ -23,7 +40,12 @@ pub fn events(state: Game) -> List<Event> {
     reports = state.record.firsts.filter(
       first => first.sample.team == team and first.reported == state.turn
     )
-    for report in reports {
+    for done, report in reports {
+      invariant every first in reports[..done] { announces(found, first) }
+      invariant every first in state.record.firsts {
+        if first.reported == state.turn and Int(first.sample.team) < at { announces(found, first) }
+      }
+
       discovery = report.sample.discovery
       scooped =
         Team.all.filter(other => other != team and state.record.has_sample(other, discovery))
@@ -34,6 +56,34 @@ pub fn events(state: Game) -> List<Event> {
   }
 
   found
+}
+
+spec fn has_happened(event: Event, state: Game) -> Bool {
+  match event {
+    :flyby(team, side, collected) => state.probe(team).place
+        == Place { track: side.track, sector: state.moon }
+      and every discovery: Discovery {
+        collected.has(discovery)
+          == state.record.samples.has(Sample { team, discovery, turn: state.turn })
+      }
+    :first(team, discovery, _) => any first in state.record.firsts {
+      first.sample.team == team
+        and first.sample.discovery == discovery
+        and first.reported == state.turn
+    }
+    :empty_window(team) => state.probe(team).place.is_in_window()
+      and every first in state.record.firsts {
+        first.sample.team != team or first.reported != state.turn
+      }
+  }
+}
+
+spec fn announces(told: [Event], first: First) -> Bool {
+  any event in told {
+    event is :first(team, discovery, _)
+      and team == first.sample.team
+      and discovery == first.sample.discovery
+  }
 }
 
 // A rival's empty-handed passes would only bury the events that matter to the player.
