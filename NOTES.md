@@ -28,7 +28,8 @@
 - Only moves take turns. A line of moves is refused whole if any of them can't be made, and is
   otherwise flown without a pause, until the game ends. An empty line shows the board.
 - The rivals can't see the moves that the player has typed ahead. They expect the cheapest report of
-  what's on board. Skua spends fuel more readily than Fulmar.
+  what's on board. Each expects the other to fly its plan, and then to coast. Skua spends fuel more
+  readily than Fulmar.
 - `route` offers a dearer flight only if it reports sooner, or on the same turn with an earlier
   sample. For several discoveries, it goes by the last report and the total of the samples' turns.
 - Every change of a rival's orbit is announced. Its empty-handed passes of the plume and the window

@@ -26,6 +26,7 @@ test "the map has sector 0 at the top and runs clockwise" {
   lines = map(state)
   expect lines[0] == "                 .    =    ="
   expect lines[1].ends_with("P  Petrel: track 4, sector 12")
+  expect lines[4].ends_with("E  Enceladus: sector 6")
   expect lines[10].starts_with("  .   .   .   &     -(O)-     .   * E *   .")
   expect lines[20] == "                 .    P    ."
   expect lines.size == 21 and lines.all(line => line.size <= 80)

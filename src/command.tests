@@ -6,6 +6,19 @@ test "moves can be chained, shortened and typed in any case" {
   expect parse("FIRSTS") == :firsts
 }
 
+test "each short form in the help means its command" {
+  (short, long) = each(
+    ("b", "board"),
+    ("m", "map"),
+    ("s", "spray"),
+    ("h", "help"),
+    ("?", "help"),
+    ("q", "quit"),
+    ("r salt", "route salt"),
+  )
+  expect parse(short) == parse(long)
+}
+
 test "a forecast may be for some moves" {
   expect parse("forecast") == :forecast([])
   expect parse("f down wait 2") == :forecast([:down, :wait, :wait])

@@ -60,9 +60,12 @@ fn Contest.review_plans(edit self) {
   }
 }
 
-// The reports that the team's plan would make, if nobody beat it to them.
+// The reports that the team would make if nobody beat it to them. That includes any that it would
+// coast into after its plan, or a team that gave up on a race would seem to have left it.
 pub fn Contest.planned_reports(self, team: Team) -> List<First> {
-  reports(@state, team, @plans[Int(team)])
+  var moves = copy @plans[Int(team)]
+  moves.grow_to(last_turn - @state.turn, :wait)
+  reports(@state, team, moves)
 }
 
 fn reports(state: Game, team: Team, moves: [Move]) -> List<First> {

@@ -1,4 +1,5 @@
 import ./fixtures { bystander, eruption, probe_at }
+import ./plume { Discovery }
 
 test "a rival notices the player's sample, and races it to the window" {
   // Petrel collects a turn before Skua does, and coasts to the window on turn 10.
@@ -12,6 +13,27 @@ test "two rivals don't both chase a discovery that only one can win" {
   probes = [bystander(), probe_at(3, 21, 2), probe_at(3, 20, 2)]
   contest = Contest.new(Game.new(0, probes, [eruption(:silica, :inner, 3, 4)]))
   expect rivals.count(team => not contest.plans[Int(team)].is_empty()) == 1
+}
+
+test "each rival races the other for a big prize, and only Skua for a small one" {
+  // The slow one collects first, and has no fuel to answer with.
+  (quick, slow) = each((Team.skua, Team.fulmar), (Team.fulmar, Team.skua))
+  var probes = [bystander(), bystander(), bystander()]
+  probes[Int(quick)] = probe_at(3, 5, 2)
+  probes[Int(slow)] = probe_at(3, 4, 0)
+  prize = each(Discovery.silica, Discovery.phosphate)
+  var contest = Contest.new(Game.new(0, probes, [eruption(prize, :outer, 1, 9)]))
+  while not contest.state.is_over() { contest.play(:wait) }
+  winner = if prize == :phosphate { quick } else { Team.skua }
+  expect contest.state.record.points(winner) == prize.points
+}
+
+test "the rivals expect the player to coast, or to make the cheapest report of what's on board" {
+  // Petrel collects on turn 3, on a track that has no window.
+  probes = [probe_at(2, 21, 4), bystander(), bystander()]
+  start = Game.new(0, probes, [eruption(:salt, :inner, 3, 3)])
+  expect likely_moves(start) == List.filled(48, Move.wait)
+  expect likely_moves(fixtures.coast(start, 3)) == [:wait, :wait, :wait, :up, :wait]
 }
 
 test "in a whole game, every plan can be flown to its end, and the rivals score" {

@@ -20,6 +20,13 @@ test "the forecast shows who would win a race, and how a burn would change that"
   ]
 }
 
+test "a forecast follows a burn that's typed for the very last turn" {
+  start =
+    Game.new(9, [probe_at(2, 2, 1), bystander(), bystander()], [eruption(:salt, :outer, 0, 0)])
+  expect lines(start, List.filled(47, Move.wait) + [:up]).last()
+    == "  Turn 48: Petrel is in the window, with nothing new to report."
+}
+
 test "the innermost track has no encounters" {
   lost = Game.new(0, [bystander(), bystander(), bystander()], [eruption(:salt, :inner, 1, 9)])
   expect lines(lost, []) == ["Forecast, if nobody changes orbit: no encounters."]

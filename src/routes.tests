@@ -27,6 +27,13 @@ test "a route can serve several discoveries" {
   ]
 }
 
+test "a route gives each discovery's own turns" {
+  eruptions = [eruption(:silica, :outer, 5, 5), eruption(:salt, :outer, 29, 29)]
+  start = Game.new(0, [probe_at(3, 5, 0), bystander(), bystander()], eruptions)
+  expect lines(start, no_plans, [:silica, :salt])[2..]
+    == ["     0    5, 29  10, 34  first  wait 34"]
+}
+
 test "a route says whether it would beat the rivals' plans" {
   eruptions = [eruption(:silica, :outer, 4, 5), eruption(:salt, :outer, 5, 5)]
   start = Game.new(0, [probe_at(3, 5, 2), probe_at(3, 4, 2), bystander()], eruptions)
@@ -62,6 +69,8 @@ test "there's no route to what's out of reach or already reported" {
   expect lines(alone(1), no_plans, [:salt])
     == ["No route can report salt with the fuel and time that's left."]
   expect lines(coast(alone(2), 10), no_plans, [:silica]) == ["Too late: silica has been reported."]
+  expect lines(coast(alone(2), 10), no_plans, [:salt, :silica])
+    == ["Too late: silica has been reported."]
 }
 
 // The fuel that a flight burns, the turn of its last report, and the total of its samples' turns.

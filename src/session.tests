@@ -51,7 +51,20 @@ test "the game ends with the last credit, even partway through a line" {
   lines = session.respond("wait 30")
   expect lines[0] == "  Turn 4: Petrel crosses the outer plume and collects silica."
   expect lines[1] == "  Turn 10: Petrel is FIRST to report silica (+3)."
-  expect lines.last() == "You win with 3 points."
+  expect lines[2..] == [
+    "",
+    "The mission is over.",
+    "Record of firsts",
+    "  Turn  Probe   Discovery  Points  What it shows",
+    "    10  Petrel  silica          3  there are hot vents on the sea floor",
+    "",
+    "  Probe         Points  Fuel  Carrying",
+    "  Petrel (you)       3     0  -",
+    "  Skua               0     0  -",
+    "  Fulmar             0     0  -",
+    "",
+    "You win with 3 points.",
+  ]
   expect session.is_finished() and session.contest.state.turn == 10
 }
 
@@ -75,6 +88,21 @@ test "plans shows a rival's dash for the window, and how the player could answer
     "  Turn 6: Petrel crosses the inner plume and collects nothing new.",
     "  Turn 8: Petrel crosses the outer plume and collects nothing new.",
     "  Turn 8: Petrel is FIRST to report silica (+3), ahead of Skua.",
+  ]
+}
+
+test "plans follows both rivals' burns" {
+  var session = Session.new(Game.from_seed(3))
+  expect session.respond("plans")[..9] == [
+    "Skua's plan, for 6 fuel: down wait 3 up wait 2 down wait 6 up wait up down wait",
+    "Fulmar's plan, for 2 fuel: wait 2 down wait 6 up wait",
+    "",
+    "If you coast and they keep to their plans",
+    "  Turn 5: Skua crosses the outer plume and collects hydrogen.",
+    "  Turn 7: Petrel is in the window, with nothing new to report.",
+    "  Turn 8: Fulmar crosses the inner plume and collects cyanide.",
+    "  Turn 9: Skua crosses the inner plume and collects cyanide.",
+    "  Turn 10: Fulmar crosses the outer plume and collects argon.",
   ]
 }
 

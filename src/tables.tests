@@ -43,3 +43,21 @@ test "the verdict goes by points, and then by fuel" {
   expect verdict(race()) == "You win with 0 points and the most fuel left."
   expect verdict(Game.from_seed(1)) == "Petrel, Skua and Fulmar tie with 0 points."
 }
+
+test "the verdict tells a tie between two from a win on fuel" {
+  expect verdict(Game.new(0, [probe_at(1, 0, 1), bystander(), probe_at(1, 0, 1)], []))
+    == "Petrel and Fulmar tie with 0 points."
+
+  // Petrel and Skua each win a dead heat, and Fulmar's fuel counts for nothing.
+  probes = [probe_at(3, 4, 0), probe_at(3, 4, 1), probe_at(1, 0, 8)]
+  start = Game.new(0, probes, [eruption(:salt, :outer, 4, 4), eruption(:soda, :outer, 28, 28)])
+  expect verdict(coast(start, 48)) == "Skua wins with 2 points and the most fuel left."
+}
+
+test "all of a probe's cargo is shown, and a credited discovery leaves the spray at once" {
+  eruptions = [eruption(:silica, :outer, 1, 20), eruption(:salt, :outer, 1, 20)]
+  start = Game.new(0, [probe_at(3, 5, 0), bystander(), bystander()], eruptions)
+  expect teams(coast(start, 9))[1] == "  Petrel (you)       0     0  silica, salt"
+  expect spray(coast(start, 9), 5).size == 3
+  expect spray(coast(start, 10), 5) == ["  There's nothing more to collect."]
+}
