@@ -12,6 +12,7 @@ pub fn Mission.is_borne_out(self, start: Game, turns: [Orders]) -> ProofOnly<Boo
 
   var state = start, flight = @launch(start)
   for orders in turns {
+    // This is the whole argument: it's true at launch, and each turn keeps it true.
     invariant @mirrors(flight, state)
 
     if not state.allows(orders) { break }
@@ -63,18 +64,6 @@ proof fn promises_stay_kept(
 
   claim promises_are_kept(longer, next)
 
-  prove every first in state.record.firsts {
-    every sample in flight.cargo {
-      if first.sample.discovery == sample.discovery and mission.beats(sample, next.turn) {
-        first.sample.team != mission.team
-      }
-    }
-  }
-
-  prove every report in longer.reports {
-    flight.reports.has(report) or next.record.is_credited(report.sample.discovery)
-  }
-
   prove every first in next.record.firsts {
     every report in longer.reports {
       if first.sample.discovery == report.sample.discovery and not flight.reports.has(report) {
@@ -121,24 +110,6 @@ proof fn cargo_stays_the_same(
 
   prove every sample in longer.cargo {
     if mission.is_live(sample, next) { next.record.samples.has(sample) }
-  }
-
-  prove every sample in state.record.samples {
-    if mission.is_live(sample, next) { longer.cargo.has(sample) }
-  }
-
-  prove every sample in next.record.samples {
-    every held in longer.cargo {
-      if mission.is_live(sample, next)
-          and next.is_in_reach(sample)
-          and held.discovery == sample.discovery {
-        held == sample
-      }
-    }
-  }
-
-  prove every sample in next.record.samples {
-    if mission.is_live(sample, next) { longer.cargo.has(sample) }
   }
 }
 

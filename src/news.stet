@@ -42,9 +42,6 @@ pub fn events(state: Game) -> List<Event> {
     )
     for done, report in reports {
       invariant every first in reports[..done] { announces(found, first) }
-      invariant every first in state.record.firsts {
-        if first.reported == state.turn and Int(first.sample.team) < at { announces(found, first) }
-      }
 
       discovery = report.sample.discovery
       scooped =
