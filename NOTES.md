@@ -14,6 +14,7 @@
 4. A forecast encounter happens on exactly the stated turn, unless somebody changes orbit.
 5. A rival never adopts a plan that it lacks the fuel to finish.
 6. An inner orbit is always faster than an outer one.
+7. A team's points are just those of its own firsts.
 
 ## Other rules that a player would notice
 - Everyone moves at once. A probe changes track first, and then travels at the new track's speed.

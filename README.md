@@ -49,17 +49,35 @@ your probe, they may burn fuel to beat it, so look at `plans` before a long wait
 ## What's proved, and what's tested
 
 Proved, for every turn of every game:
-- A probe's fuel never rises or falls below zero. A change of track costs 1, and coasting is free.
-- An inner track is faster than an outer one.
-- A probe collects only what's erupting where it stops, and never misses anything there that's
-  still to be won.
-- Each discovery is credited at most once, and a credit is never taken back. It goes to a probe
-  that's in the window with a sample from an earlier turn, on the first turn that there is one.
-- If nobody changes orbit, each turn has exactly the encounters that were forecast for it. Picking
-  out the ones to tell, their wording and the one-line forecast under the board are only tested.
-- A rival always has the fuel to finish its plan, and the plan stays on the board. That its plans
-  are good ones is only tested.
+- **Moves.** A probe changes track as it's told, and then travels at that track's speed. An inner
+  track is faster than an outer one. No command, forecast, plan or route ever makes an illegal move.
+  That a line of legal moves is flown as it was typed is only tested.
+- **Fuel.** It never rises or falls below zero, whatever is typed. A change of track costs 1, and
+  coasting is free.
+- **Samples.** A probe collects only what's erupting where it stops, and never misses anything there
+  that's still to be won.
+- **Credits.** Each discovery is credited at most once, and a credit is never taken back. It goes to
+  a probe that's in the window with a sample from an earlier turn, on the first turn that there is
+  one. A dead heat goes to the earlier sample, then to the team that had fewer points when it was
+  collected, and then to the first of Petrel, Skua and Fulmar.
+- **Scores.** A team's points are just those of its own firsts. The leaders are the teams with the
+  most points and, among those, the most fuel. What each discovery is worth is only tested.
+- **Forecasts.** If you make the moves that a forecast was for, and nobody else changes orbit, each
+  turn has exactly the encounters that were forecast for it. No encounter is made up, and no flyby
+  or first is left out. That it's given the moves that you typed is only tested. So are picking out
+  the ones to tell, their wording, who is named as beaten and the one-line forecast under the board.
+- **Plans and routes.** A rival always has the fuel and the turns to finish its plan, and the plan
+  stays on the board. You have the fuel for each route that's offered.
+- **The search's rules.** Plans and routes are searched with a second copy of the rules for
+  collecting and reporting. From any turn, with anything on board, each report that it predicts is
+  credited on that turn, unless another probe gets there no later. It misses none of the probe's
+  credits for what it's looking for, except where it expected a rival to win or tie. The proof stops
+  at those rules: which flights the search keeps is only tested.
 
-Only tested: where a move ends up and how ties are broken, against a separate model of the rules;
-that the search finds the cheapest flights, against trying every sequence of moves; and the scores,
-the commands and all that's printed. That the player's move is legal is checked on every turn.
+Only tested:
+- That the search and `route` find the cheapest and quickest flights, against trying every sequence
+  of moves in the real game, from the start and from mid-game. The Race column has examples.
+- That the rivals' plans are good ones, on examples.
+- The deal, when the game ends, the reading of commands, and all that's printed.
+
+Checked as the game runs: that no line is answered once the game is over.
