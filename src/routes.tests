@@ -34,6 +34,14 @@ test "a route gives each discovery's own turns" {
     == ["     0    5, 29  10, 34  first  wait 34"]
 }
 
+test "a route's turns are in the order that its heading names the discoveries" {
+  expect lines(alone(2), no_plans, [:salt, :silica]) == [
+    "Routes to salt and silica, if the rivals keep to their plans",
+    "  Fuel  Collect  Report  Race   Moves to type",
+    "     2     7, 5    9, 9  first  wait 6 down up wait",
+  ]
+}
+
 test "a route says whether it would beat the rivals' plans" {
   eruptions = [eruption(:silica, :outer, 4, 5), eruption(:salt, :outer, 5, 5)]
   start = Game.new(0, [probe_at(3, 5, 2), probe_at(3, 4, 2), bystander()], eruptions)
