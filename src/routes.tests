@@ -158,3 +158,40 @@ test "the same goes in mid-game, with one sample on board and another to collect
   wanted: List<Discovery> = each([held], [next], [held, next])
   expect offered_outcomes(start, wanted) == unbeaten_outcomes(start, wanted)
 }
+
+// The cells of each row of the table that `route` prints.
+fn printed_rows(start: Game, plans: Courses, wanted: [Discovery]) -> List<List<Text>> {
+  lines(start, plans, wanted)
+    .filter(line => line.starts_with("   "))
+    .map(
+      line => line.split_text("  ").filter(cell => not cell.is_blank()).map(cell => "{cell.trim()}")
+    )
+}
+
+// Types a row's moves, and plays on to the end of the game.
+fn fly_row(start: Game, plans: Courses, row: [Text]) -> Game {
+  :fly(moves) = command.parse(row[4]) else panic("a route is a line of moves")
+  forecast.future(start, [moves, plans[1], plans[2]]).last() else panic("a future is never empty")
+}
+
+test "typing a route burns its fuel, and brings each named discovery on its stated turns" {
+  var checked = 0
+  for seed in 0..18 {
+    start = solo(seed, seed % 9)
+    both = start.eruptions.map(eruption => eruption.discovery)
+    for wanted in [both, both.reversed()] {
+      for row in printed_rows(start, no_plans, wanted) {
+        end = fly_row(start, no_plans, row)
+        firsts = wanted.flat_map(
+          discovery => end.record.firsts.filter(first => first.sample.discovery == discovery)
+        )
+        expect row[0] == "{start.probe(:petrel).fuel - end.probe(:petrel).fuel}"
+        expect row[1] == "{firsts[0].sample.turn}, {firsts[1].sample.turn}"
+        expect row[2] == "{firsts[0].reported}, {firsts[1].reported}"
+        checked += 1
+      }
+    }
+  }
+
+  expect checked >= 36
+}
