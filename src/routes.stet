@@ -62,10 +62,13 @@ pub fn lines(state: Game, plans: Courses, wanted: [Discovery]) -> List<Text> {
 
   var rows: List<List<Text>> = [["Fuel", "Collect", "Report", "Race", "Moves to type"]]
   for flight in flights {
+    reports = wanted.flat_map(
+      discovery => flight.reports.filter(report => report.sample.discovery == discovery)
+    )
     rows.push([
       "{fuel_for(flight.moves)}",
-      flight.reports.map(report => "{report.sample.turn}").join(", "),
-      flight.reports.map(report => "{report.reported}").join(", "),
+      reports.map(report => "{report.sample.turn}").join(", "),
+      reports.map(report => "{report.reported}").join(", "),
       prospect(state, plans, flight.moves, wanted),
       command.spell(flight.moves),
     ])
