@@ -64,6 +64,13 @@ test "a dearer route is offered if its earlier sample would win a dead heat" {
   ]
 }
 
+test "a slower route is offered if it wins a race that the quicker ones lose" {
+  // Methane has to be reported on turn 8, before salt is even collected.
+  start = Game.from_seed(2)
+  rows = printed_rows(start, Contest.new(start).plans, [:methane, :salt])
+  expect rows.filter(row => row[3] == "first").map(row => row[0]).first() == "4"
+}
+
 test "the routes in the README are the ones that are offered" {
   start = Game.from_seed(7)
   expect lines(start, Contest.new(start).plans, [:ammonia])[2..] == [
