@@ -202,3 +202,72 @@ test "typing a route burns its fuel, and brings each named discovery on its stat
 
   expect checked >= 36
 }
+
+// The least fuel that wins one of the game's discoveries, two of them and so on, among flights that
+// collect and report them all. It tries every sequence of moves in two copies of the real game: one
+// where the rivals fly their plans, and one without them, which tells when a flight is complete.
+fn least_fuel_by_wins(start: Game, plans: Courses) -> Map<Int, Int> {
+  empty = Game.new(start.moon, [start.probes[0], bystander(), bystander()], start.eruptions)
+  var least = Map<Int, Int>(), pairs: List<(Game, Game)> = [(empty, start)]
+  for step in 0..last_turn {
+    var following = List<(Game, Game)>(), seen = Set<(Probe, List<Sample>, List<First>)>()
+    orders = forecast.orders_at(plans, step)
+    for (unopposed, raced) in pairs {
+      for move in Move.all {
+        if not unopposed.allows([move, :wait, :wait]) { continue }
+        next = unopposed.next([move, :wait, :wait])
+        key = (next.probe(:petrel), next.record.samples, next.record.firsts)
+        if seen.has(key) or has_missed_an_eruption(next) { continue }
+        seen.add(key)
+
+        after = fixtures.play(raced, [[move, orders[1], orders[2]]])
+        if next.is_over() and next.record.firsts.size == start.eruptions.size {
+          wins = after.record.firsts.count(first => first.sample.team == :petrel)
+          note_fuel(edit least, wins, start.probe(:petrel).fuel - next.probe(:petrel).fuel)
+        }
+
+        following.push((next, after))
+      }
+    }
+
+    pairs = following
+  }
+
+  least
+}
+
+fn has_missed_an_eruption(state: Game) -> Bool {
+  state.eruptions.any(eruption => {
+    eruption.through < state.turn and not state.record.has_sample(:petrel, eruption.discovery)
+  })
+}
+
+fn note_fuel(edit least: Map<Int, Int>, wins: Int, fuel: Int) {
+  for count in 1..=wins { least[count] = min(least.get(count) else fuel, fuel) }
+}
+
+test "no flight wins as many races as a route does for less fuel, or wins more than any route" {
+  var contested = 0
+  for seed in 0..24 {
+    dealt = Game.from_seed(seed)
+    start = Game.new(dealt.moon, dealt.probes, dealt.eruptions[..[2, 2, 3, 1][seed % 4]])
+    plans = Contest.new(dealt).plans
+    wanted = start.eruptions.map(eruption => eruption.discovery)
+
+    var offered = Map<Int, Int>()
+    for row in printed_rows(start, plans, wanted) {
+      wins = fly_row(start, plans, row).record.firsts.count(first => first.sample.team == :petrel)
+      expect (row[3] == "first") == (wins == wanted.size) and (row[3] == "beaten") == (wins == 0)
+      if 0 < wins < wanted.size {
+        expect row[3] == "{wins} of {wanted.size}"
+        contested += 1
+      }
+
+      note_fuel(edit offered, wins, row[0].to_int() else panic("fuel is a number"))
+    }
+
+    expect (seed, offered) == (seed, least_fuel_by_wins(start, plans))
+  }
+
+  expect contested >= 10
+}
