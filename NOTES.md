@@ -31,8 +31,9 @@
 - The rivals can't see the moves that the player has typed ahead. They expect the cheapest report of
   what's on board. Each expects the other to fly its plan, and then to coast. Skua spends fuel more
   readily than Fulmar.
-- `route` offers a dearer flight only if it reports sooner, or on the same turn with an earlier
-  sample. For several discoveries, it goes by the last report and the total of the samples' turns.
+- `route` leaves a flight out if another costs no more, wins as many of the races against the rivals'
+  plans, and is as quick. Quicker means an earlier last report or, on the same turn, a smaller total
+  of the samples' turns. A row's turns are in the order that the discoveries were named.
 - Every change of a rival's orbit is announced. Its empty-handed passes of the plume and the window
   are left out of both the news and the forecasts.
 - The end of the input is the same as `quit`.

@@ -76,7 +76,7 @@ fn reports(state: Game, team: Team, moves: [Move]) -> List<First> {
 // board, or else that the player will coast.
 fn likely_moves(state: Game) -> List<Move> {
   cargo = state.record.cargo(:petrel).map(sample => sample.discovery)
-  if not cargo.is_empty() and routes.choices(state, cargo).first() is some(cheapest) {
+  if not cargo.is_empty() and routes.flights(state, cargo).first() is some(cheapest) {
     return cheapest.moves
   }
 

@@ -14,9 +14,10 @@ pub data Mission {
   competition: List<First> = [],
   // Whether to give up on a flight once it has missed any of the eruptions.
   needs_all: Bool = false,
-  // Whether to keep a flight that burns more than another only to report an earlier sample. That
-  // can win a dead heat, so it matters to a mission that doesn't list its competition.
-  pays_for_early_samples: Bool = false,
+  // Whether to tell apart flights that collect or report the same discoveries on different turns.
+  // Any of those turns can decide a race, so they matter to a mission that doesn't list its
+  // competition.
+  keeps_every_timing: Bool = false,
 }
 
 pub fn Mission.for_everything(state: Game, team: Team) -> Mission {
@@ -113,12 +114,12 @@ fn Flight.has(self, discovery: Discovery) -> Bool {
 }
 
 // Flights that share this on the same turn have the same prospects, apart from their fuel.
-data Situation { place: Place, cargo: List<Sample>, reported: u64, sampled: Int }
+data Situation { place: Place, cargo: List<Sample>, reported: u64, timings: List<First> }
 
 fn Mission.situation(self, flight: Flight) -> Situation {
   reported = flight.reports.sum(report => u64(1) << Int(report.sample.discovery))
-  sampled = if @pays_for_early_samples { flight.sampled() } else { 0 }
-  Situation { place: flight.probe.place, cargo: flight.cargo, reported, sampled }
+  timings: List<First> = if @keeps_every_timing { flight.reports } else { [] }
+  Situation { place: flight.probe.place, cargo: flight.cargo, reported, timings }
 }
 
 // The total of the turns on which the reported samples were collected.
@@ -160,6 +161,10 @@ pub fn Mission.search(self, state: Game, turns: Size) -> List<Flight> {
   found
 }
 
+pub fn Mission.is_accomplished(self, flight: Flight) -> Bool {
+  flight.reports.size == @eruptions.size
+}
+
 fn Mission.has_missed_any(self, flight: Flight) -> Bool {
   @eruptions.any(eruption => eruption.through <= flight.turn and not flight.has(eruption.discovery))
 }
@@ -177,6 +182,7 @@ fn Mission.continuations(self, flights: [Flight]) -> List<Flight> {
 
   var longer = List<Flight>()
   for flight in flights {
+    if @is_accomplished(flight) { continue }
     for move in Move.all {
       if flight.probe.refusal(move) is not none { continue }
       next = @advance(flight, move)

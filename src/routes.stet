@@ -8,43 +8,59 @@ import ./orbit { Move, fuel_for }
 import ./plume { Discovery, last_turn }
 import ./tables
 
-// The flights that report all of these discoveries, from the cheapest to the quickest. Each one
-// costs more than the one before it, and would beat it in a race.
-pub fn choices(state: Game, wanted: [Discovery]) -> List<Flight> {
+// The cheapest flight for each set of turns on which all of these discoveries could be collected
+// and reported. They're in order of fuel, and then of speed.
+pub fn flights(state: Game, wanted: [Discovery]) -> List<Flight> {
   proved require every discovery in wanted { not state.record.is_credited(discovery) }
 
-  // The player is never offered a route that would be refused.
   claim every flight in result { state.probe(:petrel).can_finish(flight.moves) }
 
   eruptions = state.eruptions.filter(eruption => wanted.has(eruption.discovery))
-  mission = Mission { team: :petrel, eruptions, needs_all: true, pays_for_early_samples: true }
-  flights = mission.search(state, last_turn).filter(flight => flight.reports.size == eruptions.size)
+  mission = Mission { team: :petrel, eruptions, needs_all: true, keeps_every_timing: true }
+  mission.search(state, last_turn)
+    .filter(flight => mission.is_accomplished(flight))
+    .sorted_by(flight => (fuel_for(flight.moves), timing(flight)))
+}
 
-  var kept = List<Flight>()
-  for flight in flights.sorted_by(flight => (fuel_for(flight.moves), timing(flight))) {
-    if kept.all(cheaper => timing(flight) < timing(cheaper)) { kept.push(flight) }
+fn timing(flight: Flight) -> (Int, Int) { (flight.turn, flight.sampled()) }
+
+// A flight, and how many of its races it would win if the rivals kept to their plans.
+data Route { flight: Flight, wins: Int }
+
+// The routes that are worth their fuel, from the cheapest. Compared with each one before it, a
+// route is quicker or wins more.
+fn choices(state: Game, plans: Courses, wanted: [Discovery]) -> List<Route> {
+  proved require forecast.can_all_finish(state, plans)
+  proved require every discovery in wanted { not state.record.is_credited(discovery) }
+
+  // The player is never offered a route that would be refused.
+  claim every route in result { state.probe(:petrel).can_finish(route.flight.moves) }
+
+  routes = flights(state, wanted)
+    .map(flight => Route { flight, wins: count_wins(state, plans, flight.moves, wanted) })
+    .sorted_by(route => (fuel_for(route.flight.moves), -route.wins, timing(route.flight)))
+
+  var kept = List<Route>()
+  for route in routes {
+    if kept.all(other => route.wins > other.wins or timing(route.flight) < timing(other.flight)) {
+      kept.push(route)
+    }
   }
 
   kept
 }
 
-fn timing(flight: Flight) -> (Int, Int) { (flight.turn, flight.sampled()) }
-
-// How these moves would fare if the rivals kept to their plans.
-fn prospect(state: Game, plans: Courses, moves: [Move], wanted: [Discovery]) -> Text {
+fn count_wins(state: Game, plans: Courses, moves: [Move], wanted: [Discovery]) -> Int {
   proved require forecast.can_all_finish(state, plans) and state.probe(:petrel).can_finish(moves)
 
   states = forecast.future(state, [moves, plans[1], plans[2]])
-  wins = states[states.size - 1].record.firsts.count(
+  states[states.size - 1].record.firsts.count(
     first => first.sample.team == :petrel and wanted.has(first.sample.discovery)
   )
-  if wins == wanted.size {
-    "first"
-  } else if wins == 0 {
-    "beaten"
-  } else {
-    "{wins} of {wanted.size}"
-  }
+}
+
+fn prospect(wins: Int, races: Int) -> Text {
+  if wins == races { "first" } else if wins == 0 { "beaten" } else { "{wins} of {races}" }
 }
 
 pub fn lines(state: Game, plans: Courses, wanted: [Discovery]) -> List<Text> {
@@ -55,13 +71,14 @@ pub fn lines(state: Game, plans: Courses, wanted: [Discovery]) -> List<Text> {
   }
 
   names = news.listed(wanted.map(discovery => discovery.name))
-  flights = choices(state, wanted)
-  if flights.is_empty() {
+  routes = choices(state, plans, wanted)
+  if routes.is_empty() {
     return ["No route can report {names} with the fuel and time that's left."]
   }
 
   var rows: List<List<Text>> = [["Fuel", "Collect", "Report", "Race", "Moves to type"]]
-  for flight in flights {
+  for route in routes {
+    flight = route.flight
     reports = wanted.flat_map(
       discovery => flight.reports.filter(report => report.sample.discovery == discovery)
     )
@@ -69,7 +86,7 @@ pub fn lines(state: Game, plans: Courses, wanted: [Discovery]) -> List<Text> {
       "{fuel_for(flight.moves)}",
       reports.map(report => "{report.sample.turn}").join(", "),
       reports.map(report => "{report.reported}").join(", "),
-      prospect(state, plans, flight.moves, wanted),
+      prospect(route.wins, wanted.size),
       command.spell(flight.moves),
     ])
   }

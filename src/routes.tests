@@ -134,7 +134,7 @@ fn unbeaten_outcomes(start: Game, wanted: [Discovery]) -> List<Outcome> {
 }
 
 fn offered_outcomes(start: Game, wanted: [Discovery]) -> List<Outcome> {
-  choices(start, wanted).map(flight => Outcome {
+  choices(start, no_plans, wanted).map(route => route.flight).map(flight => Outcome {
     fuel: fuel_for(flight.moves),
     reported: flight.turn,
     sampled: flight.reports.sum(report => Int(report.sample.turn)),
@@ -157,7 +157,7 @@ test "no way to a discovery is cheaper, quicker or sampled sooner than the route
 test "the same goes in mid-game, with one sample on board and another to collect" {
   dealt = solo(each(0..4), each(1, 6))
   (held, next) = (dealt.eruptions[0].discovery, dealt.eruptions[1].discovery)
-  route = choices(dealt, [held])[0]
+  route = flights(dealt, [held])[0]
   moves = route.moves[..route.reports[0].sample.turn]
   start = fixtures.play(dealt, moves.map(move => [move, :wait, :wait]))
   expect start.record.has_sample(:petrel, held) and not start.record.is_credited(held)

@@ -13,7 +13,11 @@ expect_text 'The mission is over.'
 printf '\377\376\000\n' | "$PROGRAM" --seed 1 > out
 expect_text "That isn't a command."
 
-# The widest search: every discovery, over the whole game.
+# The widest searches are for a few discoveries that are far apart in time.
+echo 'route organics soda cyanide' | "$PROGRAM" --seed 19 > out
+expect_text 'Routes to organics, soda and cyanide'
+
+# A route may name every discovery.
 echo 'route salt soda argon ammonia silica methane cyanide hydrogen organics phosphate' |
   "$PROGRAM" --seed 7 > out
 expect_text 'hydrogen, organics and phosphate'
