@@ -69,12 +69,16 @@ pub fn Contest.planned_reports(self, team: Team) -> List<First> {
 }
 
 fn reports(state: Game, team: Team, moves: [Move]) -> List<First> {
+  proved require state.probe(team).can_finish(moves) and moves.size <= last_turn - state.turn
+
   Mission.for_everything(state, team).follow(state, moves).reports
 }
 
 // The rivals can't see what the player intends. They guess the cheapest way to report what's on
 // board, or else that the player will coast.
 fn likely_moves(state: Game) -> List<Move> {
+  claim state.probe(:petrel).can_finish(result) and result.size <= last_turn - state.turn
+
   cargo = state.record.cargo(:petrel).map(sample => sample.discovery)
   if not cargo.is_empty() and routes.flights(state, cargo).first() is some(cheapest) {
     return cheapest.moves

@@ -65,6 +65,8 @@ fn Mission.launch(self, state: Game) -> Flight {
 }
 
 fn Mission.advance(self, take flight: Flight, move: Move) -> Flight {
+  proved require flight.probe.refusal(move) is none and flight.turn < last_turn
+
   claim result.moves == (old flight).moves + [move]
   claim result.probe == (old flight).probe.after(move)
   claim every start: Probe {
@@ -102,9 +104,16 @@ fn Mission.advance(self, take flight: Flight, move: Move) -> Flight {
 // Where these moves would take the probe, and what it would report on the way.
 pub fn Mission.follow(self, state: Game, moves: [Move]) -> Flight {
   proved require @suits(state)
+  proved require state.probe(@team).can_finish(moves) and moves.size <= last_turn - state.turn
 
   var flight = @launch(state)
-  for move in moves { flight = @advance(flight, move) }
+  for at, move in moves {
+    invariant flight.probe.can_finish(moves[at..]) and flight.turn == state.turn + at
+
+    proof orbit.rest_can_be_finished(flight.probe, moves[at..])
+    flight = @advance(flight, move)
+  }
+
   flight
 }
 
@@ -153,6 +162,7 @@ pub fn Mission.search(self, state: Game, turns: Size) -> List<Flight> {
   var frontier: List<Flight> = [@launch(state)], found = List<Flight>()
   for done in 0..min(turns, last_turn - state.turn) {
     invariant every flight in frontier { flight.came_from(start) and flight.moves.size == done }
+    invariant every flight in frontier { flight.turn == state.turn + done }
 
     frontier = @best_of(@continuations(frontier))
     found.append(frontier.filter(flight => flight.reports.last()?.reported == flight.turn))
@@ -170,6 +180,8 @@ fn Mission.has_missed_any(self, flight: Flight) -> Bool {
 }
 
 fn Mission.continuations(self, flights: [Flight]) -> List<Flight> {
+  proved require every flight in flights { flight.turn < last_turn }
+
   claim every start: Probe {
     if every flight in flights { flight.came_from(start) } {
       every flight in result { flight.came_from(start) }
@@ -177,7 +189,9 @@ fn Mission.continuations(self, flights: [Flight]) -> List<Flight> {
   }
 
   claim every next in result {
-    any flight in flights { next.moves.size == flight.moves.size + 1 }
+    any flight in flights {
+      next.moves.size == flight.moves.size + 1 and next.turn == flight.turn + 1
+    }
   }
 
   var longer = List<Flight>()

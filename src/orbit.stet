@@ -73,6 +73,7 @@ pub fn Probe.refusal(self, move: Move) -> Refusal? {
 // The probe one turn later. It changes track first, and then travels at the new track's speed.
 pub fn Probe.after(self, move: Move) -> Probe {
   require @refusal(move) is none
+  proved require @refusal(move) is none
 
   claim 0 <= result.fuel <= @fuel
   claim result.fuel == if result.place.track == @place.track { @fuel } else { @fuel - 1 }

@@ -14,6 +14,7 @@ pub fn flights(state: Game, wanted: [Discovery]) -> List<Flight> {
   proved require every discovery in wanted { not state.record.is_credited(discovery) }
 
   claim every flight in result { state.probe(:petrel).can_finish(flight.moves) }
+  claim every flight in result { flight.moves.size <= last_turn - state.turn }
 
   eruptions = state.eruptions.filter(eruption => wanted.has(eruption.discovery))
   mission = Mission { team: :petrel, eruptions, needs_all: true, keeps_every_timing: true }
