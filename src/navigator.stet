@@ -101,13 +101,27 @@ fn Mission.advance(self, take flight: Flight, move: Move) -> Flight {
   next
 }
 
+// What `advance` makes of these moves, which is the flight that `is_borne_out` is about.
+spec fn Mission.flown(self, state: Game, moves: [Move]) -> Flight {
+  last = moves.last() else return @launch(state)
+  before = @flown(state, moves[..moves.size - 1])
+  if before.probe.refusal(last) is none and before.turn < last_turn {
+    @advance(before, last)
+  } else {
+    before
+  }
+}
+
 // Where these moves would take the probe, and what it would report on the way.
 pub fn Mission.follow(self, state: Game, moves: [Move]) -> Flight {
   proved require @suits(state)
   proved require state.probe(@team).can_finish(moves) and moves.size <= last_turn - state.turn
 
+  claim result == @flown(state, moves)
+
   var flight = @launch(state)
   for at, move in moves {
+    invariant flight == @flown(state, moves[..at])
     invariant flight.probe.can_finish(moves[at..]) and flight.turn == state.turn + at
 
     proof orbit.rest_can_be_finished(flight.probe, moves[at..])
@@ -158,11 +172,15 @@ pub fn Mission.search(self, state: Game, turns: Size) -> List<Flight> {
   claim every flight in result { state.probe(@team).can_finish(flight.moves) }
   claim every flight in result { flight.moves.size <= last_turn - state.turn }
 
+  // A flight's reports are the ones that its own moves would make.
+  claim every flight in result { flight == @flown(state, flight.moves) }
+
   spec start = state.probe(@team)
   var frontier: List<Flight> = [@launch(state)], found = List<Flight>()
   for done in 0..min(turns, last_turn - state.turn) {
     invariant every flight in frontier { flight.came_from(start) and flight.moves.size == done }
     invariant every flight in frontier { flight.turn == state.turn + done }
+    invariant every flight in frontier { flight == @flown(state, flight.moves) }
 
     frontier = @best_of(@continuations(frontier))
     found.append(frontier.filter(flight => flight.reports.last()?.reported == flight.turn))
@@ -191,6 +209,12 @@ fn Mission.continuations(self, flights: [Flight]) -> List<Flight> {
   claim every next in result {
     any flight in flights {
       next.moves.size == flight.moves.size + 1 and next.turn == flight.turn + 1
+    }
+  }
+
+  claim every state: Game {
+    if every flight in flights { flight == @flown(state, flight.moves) } {
+      every flight in result { flight == @flown(state, flight.moves) }
     }
   }
 
