@@ -11,7 +11,7 @@ pub type Event =
 
 // The events of the turn that led to this state.
 pub fn events(state: Game) -> List<Event> {
-  // Nothing is made up, and no flyby, sample or first is left out.
+  // Nothing is made up, and no flyby, sample, window or first is left out.
   claim every event in result { has_happened(event, state) }
   claim every team: Team {
     if state.probe(team).place.is_in_plume(state.moon) {
@@ -21,6 +21,13 @@ pub fn events(state: Game) -> List<Event> {
 
   claim every first in state.record.firsts {
     if first.reported == state.turn { announces(result, first) }
+  }
+
+  claim every team: Team {
+    if state.probe(team).place.is_in_window() {
+      result.has(:empty_window(team))
+        or result.any(event => event is :first(who, _, _) and who == team)
+    }
   }
 
   var found = List<Event>()

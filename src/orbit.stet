@@ -104,6 +104,13 @@ pub spec fn Probe.can_finish(self, moves: [Move]) -> Bool {
   }
 }
 
+// The probe after all of these moves, or none if one of them would be refused.
+pub spec fn Probe.after_all(self, moves: [Move]) -> Probe? {
+  last = moves.last() else return self
+  before = try @after_all(moves[..moves.size - 1])
+  if before.refusal(last) is none { before.after(last) } else { none }
+}
+
 // Says why the probe can't make all of these moves in a row, or returns none if it can.
 pub fn Probe.course_refusal(self, moves: [Move]) -> Refusal? {
   claim (result is none) == @can_finish(moves)

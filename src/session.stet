@@ -81,11 +81,22 @@ pub fn Session.quit(edit self) -> List<Text> {
 fn Session.fly(edit self, moves: [Move]) -> List<Text> {
   proved require not @contest.state.is_over()
 
+  spec start = (old @contest).state
+  claim if start.probe(:petrel).can_finish(moves) {
+    played = @contest.state.turn - start.turn
+    (played == moves.size or (0 < played < moves.size and @contest.state.is_over()))
+      and start.probe(:petrel).after_all(moves[..played]) == @contest.state.probe(:petrel)
+  } else {
+    @contest == old @contest
+  }
+
   if @refusal(moves) is some(reason) { return [objection(reason)] }
 
   var lines = List<Text>()
   for at, move in moves {
     invariant not @contest.state.is_over() and @contest.state.probe(:petrel).can_finish(moves[at..])
+    invariant @contest.state.turn == start.turn + at
+    invariant start.probe(:petrel).after_all(moves[..at]) == @contest.state.probe(:petrel)
 
     proof orbit.rest_can_be_finished(@contest.state.probe(:petrel), moves[at..])
     before = copy @contest.state
