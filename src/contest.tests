@@ -36,6 +36,18 @@ test "the rivals expect the player to coast, or to make the cheapest report of w
   expect likely_moves(fixtures.coast(start, 3)) == [:wait, :wait, :wait, :up, :wait]
 }
 
+test "a rival keeps to the plan that it has shown, if another is only as good" {
+  start =
+    Game.new(0, [bystander(), probe_at(3, 21, 2), bystander()], [eruption(:silica, :inner, 3, 9)])
+  plan: List<Move> = each(
+    [:down, :wait, :wait, :wait, :wait, :wait, :up, :wait],
+    [:wait, :down, :wait, :wait, :wait, :wait, :wait, :up],
+  )
+  var contest = Contest { state: start, plans: [[], plan, []] }
+  contest.review_plans()
+  expect contest.plans[Int(Team.skua)] == plan
+}
+
 test "in a whole game, every plan can be flown to its end, and the rivals score" {
   var contest = Contest.new(Game.from_seed(each(0..3)))
   while not contest.state.is_over() {

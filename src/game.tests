@@ -54,6 +54,12 @@ test "a seed always deals the same game" (seed: Int) {
   expect Game.from_seed(seed) == Game.from_seed(seed)
 }
 
+test "nearby seeds deal different games, and so do their negatives" {
+  var deals = List<Game>()
+  for seed in -20..=20 { deals.push_unique(Game.from_seed(seed)) }
+  expect deals.size == 41
+}
+
 // The model keeps plain numbers, and follows the spec's words with none of the game's functions.
 test "credits match a simple model" (seed: u16, wishes: List<Orders>) {
   var state = Game.from_seed(seed)

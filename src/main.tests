@@ -10,7 +10,7 @@ test "a game runs to its last turn, and reads no further" with scenarios {
     expect run.exit_code == 0 and run.stderr == ""
     expect run.stdout.starts_with("THROUGH THE ICE PLUME (seed 1)\n")
     expect run.stdout.count("Your move for turn") == 2
-    expect run.stdout.contains("\nYour move for turn 48?")
+    expect run.stdout.contains("\n\nYour move for turn 48?")
     expect run.stdout.contains("\nThe mission is over.\nRecord of firsts")
   })
 }

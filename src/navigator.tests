@@ -21,6 +21,14 @@ test "there's no flight if the fuel would only reach the plume" {
   expect search_all(alone(probe_at(3, 21, 1), [eruption(:salt, :inner, 3, 3)]), 48).is_empty()
 }
 
+test "a search that needs everything gives up on a flight that has missed something" {
+  // Salt is out of reach.
+  start = alone(probe_at(3, 5, 0), [eruption(:silica, :outer, 5, 5), eruption(:salt, :inner, 7, 9)])
+  expect not search_all(start, 48).is_empty()
+  expect Mission { team: :petrel, eruptions: start.eruptions, needs_all: true }.search(start, 48)
+    .is_empty()
+}
+
 test "a search only keeps flights that beat the competition" {
   start = coast(alone(probe_at(3, 5, 2), [eruption(:silica, :outer, 5, 5)]), 5)
   (sampled, latest) = each((6, 9), (5, 8), (4, 8))

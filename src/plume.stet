@@ -38,8 +38,8 @@ pub fn Eruption.reaches(self, track: Int, turn: Int) -> Bool {
   track == @side.track and @from <= turn <= @through
 }
 
-// Gives each discovery one eruption, in order of time. Neighbors overlap, so that the teams have to
-// choose, and the last one starts early enough to be reported.
+// Gives each discovery one eruption, in order of time. Most neighbors overlap, so that the teams
+// have to choose, and the last one starts early enough to be reported.
 pub fn schedule(edit rng: random.Rng) -> List<Eruption> {
   var discoveries = Discovery.all.map(discovery => discovery)
   rng.shuffle(edit discoveries)
