@@ -6,6 +6,11 @@
   can still win the race to the window. If the first sample were meant to lock the others out, there
   would be no race to report.
 - **Is the player one of the three probes?** It's taken that way: one player and two computer teams.
+- **Should a rival play for a dead heat that it would win?** It doesn't: if it expects another probe
+  to collect and to report on the same turns as itself, it counts that race as lost, whoever the
+  tie-break favors. With seed 199 and `wait 2 down wait 3`, Skua leaves phosphate's 6 points to
+  Fulmar, though 1 fuel on turn 6 would win them. Rivals that knew the tie-break would take more of
+  these races, from each other and from the player.
 
 ## Rules that must always hold
 1. My fuel never rises, and never falls below zero. A change of orbit costs one, and coasting is free.
@@ -29,8 +34,8 @@
 - Only moves take turns. A line of moves is refused whole if any of them can't be made, and is
   otherwise flown without a pause, until the game ends. An empty line shows the board.
 - The rivals can't see the moves that the player has typed ahead. They expect the cheapest report of
-  what's on board. Each expects the other to fly its plan, and then to coast. Skua spends fuel more
-  readily than Fulmar.
+  what's on board and nothing after it, or a coast if nothing is on board. Each expects the other to
+  fly its plan, and then to coast. Skua spends fuel more readily than Fulmar.
 - `route` leaves a flight out if another costs no more, wins as many of the races against the rivals'
   plans, and is as quick. Quicker means an earlier last report or, on the same turn, a smaller total
   of the samples' turns. A row's turns are in the order that the discoveries were named.

@@ -51,7 +51,8 @@ your probe, they may burn fuel to beat it, so look at `plans` before a long wait
 Proved, for every turn of every game:
 - **Moves.** A probe changes track as it's told, and then travels at that track's speed. An inner
   track is faster than an outer one. No command, forecast, plan or route ever makes an illegal move.
-  That a line of legal moves is flown as it was typed is only tested.
+  Once a line has been read, its moves are flown in order, one a turn, until the game ends. If any
+  of them is illegal, nothing changes.
 - **Fuel.** It never rises or falls below zero, whatever is typed. A change of track costs 1, and
   coasting is free.
 - **Samples.** A probe collects only what's erupting where it stops, and never misses anything there
@@ -63,20 +64,24 @@ Proved, for every turn of every game:
 - **Scores.** A team's points are just those of its own firsts. The leaders are the teams with the
   most points and, among those, the most fuel. What each discovery is worth is only tested.
 - **Forecasts.** If you make the moves that a forecast was for, and nobody else changes orbit, each
-  turn has exactly the encounters that were forecast for it. No encounter is made up, and no flyby
-  or first is left out. That it's given the moves that you typed is only tested. So are picking out
-  the ones to tell, their wording, who is named as beaten and the one-line forecast under the board.
+  turn has exactly the encounters that were forecast for it. No encounter is made up, and no flyby,
+  stop in the window or first is left out. That it's given the moves that you typed is only tested.
+  So are picking out the ones to tell, telling each just once, their wording, who is named as beaten
+  and the one-line forecast under the board.
 - **Plans and routes.** A rival always has the fuel and the turns to finish its plan, and the plan
   stays on the board. You have the fuel for each route that's offered.
 - **The search's rules.** Plans and routes are searched with a second copy of the rules for
   collecting and reporting. From any turn, with anything on board, each report that it predicts is
   credited on that turn, unless another probe gets there no later. It misses none of the probe's
-  credits for what it's looking for, except where it expected a rival to win or tie. The proof stops
-  at those rules: which flights the search keeps is only tested.
+  credits for what it's looking for, except where it expected a rival to win or tie. Each flight
+  that's found has just the reports that those rules give its moves. Which flights the search keeps,
+  and that it finds any, is only tested.
 
 Only tested:
 - That the search and `route` find the cheapest and quickest flights, against trying every sequence
-  of moves in the real game, from the start and from mid-game. The Race column has examples.
+  of moves in the real game, from the start and from mid-game.
+- That `route` shows the cheapest way to win each number of races, in the same way but from the
+  start only, and that each row's numbers come true when it's typed.
 - That the rivals' plans are good ones, on examples.
 - The deal, when the game ends, the reading of commands, and all that's printed.
 
