@@ -63,14 +63,6 @@ proof fn promises_stay_kept(
   require credits_follow(state, next)
 
   claim promises_are_kept(longer, next)
-
-  prove every first in next.record.firsts {
-    every report in longer.reports {
-      if first.sample.discovery == report.sample.discovery and not flight.reports.has(report) {
-        settles(first, report)
-      }
-    }
-  }
 }
 
 proof fn cargo_stays_the_same(
@@ -87,12 +79,6 @@ proof fn cargo_stays_the_same(
   require samples_follow(state, next) and credits_follow(state, next)
 
   claim mission.has_same_cargo(longer, next)
-
-  prove every sample: Sample {
-    if sample.team == mission.team and mission.wants(sample.discovery) {
-      mission.is_in_reach(sample, longer) == next.is_in_reach(sample)
-    }
-  }
 
   prove every sample: Sample {
     if mission.is_live(sample, next) { mission.is_live(sample, state) }

@@ -94,6 +94,7 @@ fn Session.fly(edit self, moves: [Move]) -> List<Text> {
 
   var lines = List<Text>()
   for at, move in moves {
+    // The moves that are left can still be made, and the others have been.
     invariant not @contest.state.is_over() and @contest.state.probe(:petrel).can_finish(moves[at..])
     invariant @contest.state.turn == start.turn + at
     invariant start.probe(:petrel).after_all(moves[..at]) == @contest.state.probe(:petrel)
