@@ -17,9 +17,9 @@ expect_text "That isn't a command."
 echo 'route organics soda cyanide' | "$PROGRAM" --seed 19 > out
 expect_text 'Routes to organics, soda and cyanide'
 
-# A route may name every discovery.
+# A route may name every discovery. That takes a blink, as long as hopeless flights are dropped.
 echo 'route salt soda argon ammonia silica methane cyanide hydrogen organics phosphate' |
-  "$PROGRAM" --seed 7 > out
+  timeout 15 "$PROGRAM" --seed 7 > out
 expect_text 'hydrogen, organics and phosphate'
 
 # A line may have far more moves than the game has turns.
