@@ -1,27 +1,24 @@
 # Notes
 
 ## Open questions
-- **Who is "the first probe to collect it and then reach a transmitting window"?** It's taken to be
-  the first to have done both. Several probes may hold samples of one discovery, and a later sampler
-  can still win the race to the window. If the first sample were meant to lock the others out, there
-  would be no race to report.
-- **Is the player one of the three probes?** It's taken that way: one player and two computer teams.
-- **Should a rival play for a dead heat that it would win?** It doesn't: if it expects another probe
-  to collect and to report on the same turns as itself, it counts that race as lost, whoever the
-  tie-break favors. With seed 199 and `wait 2 down wait 3`, Skua leaves phosphate's 6 points to
-  Fulmar, though 1 fuel on turn 6 would win them. Rivals that knew the tie-break would take more of
-  these races, from each other and from the player.
+None.
 
 ## Rules that must always hold
 1. My fuel never rises, and never falls below zero. A change of orbit costs one, and coasting is free.
 2. Each discovery is credited once, and a credit is never taken back.
 3. The credit goes to the first probe that collects the discovery and then reaches the window.
+   Several probes may hold samples of it, and a later sampler may win by reporting first.
 4. A forecast encounter happens on exactly the stated turn, unless somebody changes orbit.
 5. A rival never adopts a plan that it lacks the fuel to finish.
 6. An inner orbit is always faster than an outer one.
 7. A team's points are just those of its own firsts.
+8. Advice is true: `plans`, given a row's moves, shows exactly its firsts and points by its turn,
+   and I have the fuel.
+9. No warning that's due is missed, and no move is flown after one until I ask.
+10. Advice, warnings and held moves never affect the rivals: the same moves give the same game.
 
 ## Other rules that a player would notice
+- The player is one of the three probes, and the other two are computer teams.
 - Everyone moves at once. A probe changes track first, and then travels at the new track's speed.
   Passing over the plume or the window does nothing, and probes never collide.
 - A probe can carry any number of samples, and sends them all at the window.
@@ -32,13 +29,33 @@
   nothing. Of teams with equal points, the one with more fuel wins, or else they tie.
 - The seed deals the starting places and the eruptions, which everyone can see from the start.
 - Only moves take turns. A line of moves is refused whole if any of them can't be made, and is
-  otherwise flown without a pause, until the game ends. An empty line shows the board.
+  otherwise flown until a warning stops it or the game ends. An empty line shows the board.
 - The rivals can't see the moves that the player has typed ahead. They expect the cheapest report of
   what's on board and nothing after it, or a coast if nothing is on board. Each expects the other to
   fly its plan, and then to coast. Skua spends fuel more readily than Fulmar.
+- A rival counts a dead heat as lost: if it expects another probe to collect and to report on the
+  same turns as itself, it gives up that race, whoever the tie-break favors.
 - `route` leaves a flight out if another costs no more, wins as many of the races against the rivals'
   plans, and is as quick. Quicker means an earlier last report or, on the same turn, a smaller total
   of the samples' turns. A row's turns are in the order that the discoveries were named.
+- `advise` weighs every legal flight of up to 24 moves that fits in the game. A flight's points are
+  those of the firsts that `plans` would give Petrel during it, with samples on board and dead heats
+  counted as in play. Each amount of fuel, including none, has a row if it can add more points than
+  any smaller amount, and at least one. The row has the most points for its fuel, and then the
+  fewest moves, and names its firsts in the order that `plans` would.
+- The advice's heading gives the turn that's 24 ahead, or turn 48 if that's sooner, even if the
+  rivals' plans would end the game before then.
+- `follow N` flies the row that `advise` would now show for N fuel, as if it had been typed. With
+  anything but one such number, it changes nothing.
+- A first slips on a turn if `plans`, given the line's unflown moves, credited it to Petrel before
+  that turn and credits it to a rival after it. There's a warning if Petrel was to report it by the
+  line's last move, or now has its sample on board. Other slips are silent.
+- Warnings follow the turn's news, in the order that `plans` now lists those firsts. Each gives the
+  top row marked "first" that `route` has for that discovery alone, or says that there's none.
+- A warning stops the line after that turn, and the rest is held, even any moves that would come
+  after the game's end. `go` flies them as if they had been typed, and nothing else uses them. Any
+  other line that's flown discards them. A refused line, a mistake or a command that takes no turn
+  keeps them.
 - Every change of a rival's orbit is announced. Its empty-handed passes of the plume and the window
   are left out of both the news and the forecasts.
 - The end of the input is the same as `quit`.
