@@ -7,6 +7,7 @@ pub type Command =
   | forecast(List<Move>)
   | plans(List<Move>)
   | route(List<Discovery>)
+  | advise
   | board
   | map
   | spray
@@ -25,6 +26,7 @@ pub fn parse(line: Str) -> Command {
     ["forecast" | "f", ..] => :forecast(parse_moves(words[1..]))
     ["plans" | "p", ..] => :plans(parse_moves(words[1..]))
     ["route" | "r", ..] => :route(parse_discoveries(words[1..]))
+    ["advise" | "a"] => :advise
     ["map" | "m"] => :map
     ["spray" | "s"] => :spray
     ["firsts"] => :firsts

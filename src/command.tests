@@ -8,6 +8,7 @@ test "moves can be chained, shortened and typed in any case" {
 
 test "each short form in the help means its command" {
   (short, long) = each(
+    ("a", "advise"),
     ("b", "board"),
     ("m", "map"),
     ("s", "spray"),

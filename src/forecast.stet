@@ -3,7 +3,7 @@
 import ./game { Game, Orders }
 import ./news
 import ./orbit { Move, Probe }
-import ./record { team_count }
+import ./record { First, team_count }
 
 // The moves that each team will make, in the order of Team.all. After its last, a probe coasts.
 pub type Courses = [List<Move>; team_count]
@@ -62,6 +62,17 @@ pub fn future(start: Game, courses: Courses) -> List<Game> {
   }
 
   states
+}
+
+// The firsts that are still to come if the probes fly these courses, in the order that they're
+// told.
+pub fn firsts(start: Game, courses: Courses) -> List<First> {
+  proved require can_all_finish(start, courses)
+
+  states = future(start, courses)
+  states[states.size - 1].record.firsts
+    .filter(first => first.reported > start.turn)
+    .sorted_by(first => (first.reported, Int(first.sample.team)))
 }
 
 // The future if the player makes these moves, and nobody changes orbit otherwise.

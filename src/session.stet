@@ -1,4 +1,5 @@
 // Answers each line that the player types with the lines to print.
+import ./advice
 import ./board
 import ./command { Mistake }
 import ./contest { Contest }
@@ -31,6 +32,8 @@ const commands = """
   forecast [MOVES]  see the encounters ahead, or try moves out for free (f)
   plans [MOVES]     the same, but with the burns that the rivals intend (p)
   route NAME...     find the cheapest and quickest ways to report these (r)
+  advise            find the most points that each amount of fuel can add in the
+                    next 24 turns, if the rivals keep to their plans (a)
   spray             list every discovery that's still to be collected (s)
   firsts            show the record of firsts
   board             show the board again (b, or an empty line)
@@ -63,6 +66,7 @@ pub fn Session.respond(edit self, line: Str) -> List<Text> {
     :forecast(moves) => @forecast(moves)
     :plans(moves) => @plans(moves)
     :route(wanted) => routes.lines(@contest.state, @contest.plans, wanted)
+    :advise => advice.lines(@contest.state, @contest.plans)
     :board => overview(@contest.state)
     :map => board.map(@contest.state)
     :spray => tables.spray(@contest.state, discovery_count)

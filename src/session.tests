@@ -41,6 +41,7 @@ test "looking takes no turn" {
       "forecast down up",
       "plans up",
       "route silica",
+      "advise",
     )
   ).is_empty()
   expect session == alone(2)
@@ -259,6 +260,44 @@ test "leaving shows the record of firsts and the scores" {
       Fulmar             0     8  -
     """
   expect session.is_finished()
+}
+
+test "with nothing to be won, the advice says so" {
+  var session = Session.new(Game.from_seed(7))
+  _ = session.respond("down up down up down up down up")
+  expect session.respond("advise")
+    == ["No flight adds points by turn 32, if the rivals keep to their plans."]
+}
+
+// The turn, the name and the points of each first that these lines give the team, in their order.
+fn told_firsts(lines: [Text], team: Team) -> List<(Int, Text, Int)> {
+  lines.filter(line => line.contains(": {team.title} is FIRST")).map(line => {
+    words = line.words().list()
+    (number_in(words[1]), "{words[7]}", number_in(words[8]))
+  })
+}
+
+fn number_in(word: Str) -> Int {
+  word.trim_chars(ascii_set("(+):,.")).to_int() else panic("it should be a number")
+}
+
+test "plans, given a row's moves, shows just that row's firsts and points by its turn" {
+  var checked = 0
+  for seed in 0..12 {
+    var session = Session.new(Game.from_seed(seed))
+    for move in [Move.down] + List.filled(seed * 2, Move.wait) { session.contest.play(move) }
+    for row in session.respond("advise")[1..].chunks(2) {
+      :fly(moves) = command.parse(row[1]) else panic("a row has a line of moves")
+      turn = session.contest.state.turn + moves.size
+      won = told_firsts(session.respond("plans {row[1]}"), :petrel).filter(told => told.0 <= turn)
+      names = news.listed(won.map(told => told.1[..]))
+      points = won.sum(told => told.2)
+      expect row[0] == "  {orbit.fuel_for(moves)} fuel, +{points} by turn {turn}: {names}"
+      checked += 1
+    }
+  }
+
+  expect checked >= 24
 }
 
 test "any line gets an answer" (line: Text) {

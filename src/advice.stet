@@ -1,0 +1,124 @@
+// Mission control's advice: the most points that each amount of fuel can add.
+//
+// The search plays the game's own turns, where the navigator has a copy of the rules for one probe.
+// A dead heat can depend on every team's points, and so on what the flight took from them earlier.
+import ./command
+import ./forecast { Courses }
+import ./game { Game }
+import ./news
+import ./orbit { Move, Place, fuel_for, full_tank }
+import ./plume { discovery_count, last_turn }
+import ./record { First, Sample, Team }
+
+const horizon = 24
+
+// A flight, and the firsts that it would bring if the rivals kept to their plans.
+pub data Row { moves: List<Move>, firsts: List<First> }
+
+pub fn Row.fuel(self) -> Int { fuel_for(@moves) }
+
+fn Row.points(self) -> Int { @firsts.sum(first => first.sample.discovery.points) }
+
+// The best flight for each amount of fuel that adds more points than any smaller amount, from the
+// cheapest.
+pub fn rows(state: Game, plans: Courses) -> List<Row> {
+  proved require forecast.can_all_finish(state, plans)
+
+  var kept = List<Row>(), most = 0
+  for branch in best_by_fuel(state, plans) {
+    row = weigh(state, plans, branch.moves)
+    if row.points() > most {
+      most = row.points()
+      kept.push(row)
+    }
+  }
+
+  kept
+}
+
+// A row's firsts come from the forecast that `plans` prints, so the two can't disagree.
+fn weigh(state: Game, plans: Courses, moves: [Move]) -> Row {
+  proved require forecast.can_all_finish(state, plans) and state.probe(:petrel).can_finish(moves)
+
+  firsts = forecast.firsts(state, [moves, plans[1], plans[2]])
+    .filter(first => first.sample.team == :petrel and first.reported <= state.turn + moves.size)
+  Row { moves, firsts }
+}
+
+fn turns_to_weigh(state: Game) -> Int { min(horizon, last_turn - state.turn) }
+
+// Some of the player's moves, and the game that they lead to.
+data Branch { moves: List<Move>, state: Game }
+
+fn Branch.points(self) -> Int { @state.record.points(:petrel) }
+
+// Item N is the shortest branch with the most points for N fuel. If N fuel does no better than a
+// smaller amount, it may be a worse branch, or have no moves.
+fn best_by_fuel(start: Game, plans: Courses) -> List<Branch> {
+  root = Branch { moves: [], state: start }
+  var best = List.filled(full_tank + 1, root), frontier: List<Branch> = [root]
+  for step in 0..turns_to_weigh(start) {
+    frontier = cheapest_of(continuations(frontier, forecast.orders_at(plans, step)))
+    for branch in frontier {
+      fuel = fuel_for(branch.moves)
+      if branch.points() > best[fuel].points() { best[fuel] = branch }
+    }
+  }
+
+  best
+}
+
+// Each branch with each move that the player could add, while the rivals make their planned ones.
+fn continuations(branches: [Branch], planned: game.Orders) -> List<Branch> {
+  var longer = List<Branch>()
+  for branch in branches {
+    for move in Move.all {
+      orders: game.Orders = [move, planned[1], planned[2]]
+      if branch.state.allows(orders) {
+        longer.push(Branch { moves: branch.moves + [move], state: branch.state.next(orders) })
+      }
+    }
+  }
+
+  longer
+}
+
+// Branches that share this on the same turn have the same prospects, apart from their fuel. Dead
+// heats go by the order of the samples, and by the points that the winners have.
+data Situation { place: Place, cargo: List<Sample>, winners: [Team?; discovery_count] }
+
+fn situation(state: Game) -> Situation {
+  var winners: [Team?; discovery_count] = [none; discovery_count]
+  for first in state.record.firsts { winners[Int(first.sample.discovery)] = first.sample.team }
+  cargo = state.record.samples.filter(sample => winners[Int(sample.discovery)] is none)
+  Situation { place: state.probe(:petrel).place, cargo, winners }
+}
+
+// Keeps only the cheapest branch in each situation, which is what makes the search small.
+fn cheapest_of(branches: [Branch]) -> List<Branch> {
+  var cheapest = Map<Situation, Int>()
+  for index, branch in branches {
+    edit held = cheapest.get_or_insert(situation(branch.state), index)
+    if fuel_for(branch.moves) < fuel_for(branches[held].moves) { held = index }
+  }
+
+  cheapest.values().map(index => branches[index])
+}
+
+pub fn lines(state: Game, plans: Courses) -> List<Text> {
+  proved require forecast.can_all_finish(state, plans)
+
+  terms = "turn {state.turn + turns_to_weigh(state)}, if the rivals keep to their plans"
+  offered = rows(state, plans)
+  if offered.is_empty() { return ["No flight adds points by {terms}."] }
+
+  var told: List<Text> = ["Advice up to {terms}"]
+  for row in offered {
+    names = news.listed(row.firsts.map(first => first.sample.discovery.name))
+    turn = state.turn + row.moves.size
+    told.push("  {row.fuel()} fuel, +{row.points()} by turn {turn}: {names}")
+    told.push("    {command.spell(row.moves)}")
+  }
+
+  told
+}
