@@ -51,6 +51,14 @@ fn choices(state: Game, plans: Courses, wanted: [Discovery]) -> List<Route> {
   kept
 }
 
+// The moves of the top row that `lines` would mark "first" for this discovery alone.
+pub fn cheapest_win(state: Game, plans: Courses, discovery: Discovery) -> List<Move>? {
+  proved require forecast.can_all_finish(state, plans) and not state.record.is_credited(discovery)
+
+  route = try choices(state, plans, [discovery]).first_where(route => route.wins == 1)
+  route.flight.moves
+}
+
 fn count_wins(state: Game, plans: Courses, moves: [Move], wanted: [Discovery]) -> Int {
   proved require forecast.can_all_finish(state, plans) and state.probe(:petrel).can_finish(moves)
 

@@ -11,6 +11,7 @@ import ./plume { discovery_count, last_turn }
 import ./record { Team }
 import ./routes
 import ./tables
+import ./warnings
 
 // How many discoveries are listed under the board.
 const upcoming_count = 4
@@ -104,11 +105,14 @@ fn Session.fly(edit self, moves: [Move]) -> List<Text> {
     invariant start.probe(:petrel).after_all(moves[..at]) == @contest.state.probe(:petrel)
 
     proof orbit.rest_can_be_finished(@contest.state.probe(:petrel), moves[at..])
-    before = copy @contest.state
+    before = copy @contest
     @contest.play(move)
-    lines.append(news.rival_burns(before, @contest.state))
+    lines.append(news.rival_burns(before.state, @contest.state))
     lines.append(news.lines(@contest.state))
     if @contest.state.is_over() { return lines + ending(@contest.state) }
+
+    threats = warnings.due(before, @contest, moves[at..])
+    for threat in threats { lines.append(warnings.lines(@contest, threat)) }
   }
 
   lines + overview(@contest.state)

@@ -300,6 +300,17 @@ test "plans, given a row's moves, shows just that row's firsts and points by its
   expect checked >= 24
 }
 
+test "a warning follows the turn's news, and comes before the board" {
+  var session = Session.new(Game.from_seed(7))
+  told = session.respond("down wait 5 up")
+  expect told.join("\n").ends_with("""
+      Turn 7: Petrel crosses the outer plume and collects ammonia.
+    Warning: Skua now plans to report ammonia on turn 11.
+      No winning route is left.
+    {session.respond("board").join("\n")}
+    """)
+}
+
 test "any line gets an answer" (line: Text) {
   var session = alone(2)
   expect not session.respond(line).is_empty()

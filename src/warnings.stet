@@ -1,0 +1,46 @@
+// Mission control's warnings: the firsts that the rivals' new plans would take from the player.
+import ./command
+import ./contest { Contest }
+import ./forecast
+import ./orbit { Move, fuel_for }
+import ./record { First }
+import ./routes
+
+// The rivals' firsts to warn of, in the order that `plans` would now tell them. `line` is what was
+// left to fly before the turn, and its first move took the contest from `before` to `after`.
+pub fn due(before: Contest, after: Contest, line: [Move]) -> List<First> {
+  proved require line.size > 0 and before.state.probe(:petrel).can_finish(line)
+  proved require after.state.probe(:petrel).can_finish(line[1..])
+
+  hoped = expected_firsts(before, line).filter(first => first.sample.team == :petrel)
+  at_stake = hoped.filter(first => {
+    first.reported <= before.state.turn + line.size
+      or after.state.record.has_sample(:petrel, first.sample.discovery)
+  })
+
+  expected_firsts(after, line[1..]).filter(first => {
+    first.sample.team != :petrel
+      and at_stake.any(lost => lost.sample.discovery == first.sample.discovery)
+  })
+}
+
+// The firsts that `plans` would show for these moves.
+fn expected_firsts(contest: Contest, moves: [Move]) -> List<First> {
+  proved require contest.state.probe(:petrel).can_finish(moves)
+
+  forecast.firsts(contest.state, [moves, contest.plans[1], contest.plans[2]])
+}
+
+// Tells of a rival's planned first, and how it could still be beaten.
+pub fn lines(contest: Contest, threat: First) -> List<Text> {
+  proved require not contest.state.record.is_credited(threat.sample.discovery)
+
+  (rival, discovery) = (threat.sample.team, threat.sample.discovery)
+  [
+    "Warning: {rival.title} now plans to report {discovery.name} on turn {threat.reported}.",
+    match routes.cheapest_win(contest.state, contest.plans, discovery) {
+      some(moves) => "  Winning route, for {fuel_for(moves)} fuel: {command.spell(moves)}"
+      none => "  No winning route is left."
+    },
+  ]
+}
