@@ -4,6 +4,7 @@ import ./plume { Discovery, last_turn }
 
 pub type Command =
   | fly(List<Move>)
+  | go
   | forecast(List<Move>)
   | plans(List<Move>)
   | route(List<Discovery>)
@@ -23,6 +24,7 @@ pub fn parse(line: Str) -> Command {
   words = lowered.words().list()
   match words {
     [] | ["board" | "b"] => :board
+    ["go" | "g"] => :go
     ["forecast" | "f", ..] => :forecast(parse_moves(words[1..]))
     ["plans" | "p", ..] => :plans(parse_moves(words[1..]))
     ["route" | "r", ..] => :route(parse_discoveries(words[1..]))

@@ -10,6 +10,7 @@ test "each short form in the help means its command" {
   (short, long) = each(
     ("a", "advise"),
     ("b", "board"),
+    ("g", "go"),
     ("m", "map"),
     ("s", "spray"),
     ("h", "help"),

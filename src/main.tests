@@ -17,8 +17,9 @@ test "a game runs to its last turn, and reads no further" with scenarios {
 
 test "a game ends sooner if every discovery has been reported" with scenarios {
   with_game(() => {
-    run = run_command("--seed 7", input: "wait 47\nwait\nwait\n")
-    expect run.exit_code == 0 and run.stdout.count("Your move for turn") == 1
+    // A warning stops this line once, after turn 20.
+    run = run_command("--seed 7", input: "wait 47\ngo\nwait\nwait\n")
+    expect run.exit_code == 0 and run.stdout.count("Your move for turn") == 2
     expect run.stdout.count("is FIRST to report") == 10
     expect run.stdout.contains("\nThe mission is over.\nRecord of firsts")
   })

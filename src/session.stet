@@ -25,11 +25,17 @@ const rules = """
 
   Inner tracks run faster, so to catch the moon, drop down and wait. A change of
   track costs 1 fuel, and there's no more to be had. The most points win.
+
+  Rivals change their plans. If that would cost you a sample on board, or a
+  first that your line was to report, you get a warning and any route that still
+  wins. The line stops, and its other moves are held until you type go, or fly
+  another line in their place.
   """
 
 const commands = """
   down, up          change track, for 1 fuel and one turn (d, u)
   wait [N]          coast for one turn, or N (w). Moves chain: down wait 3 up
+  go                fly the moves that a warning held back (g)
   forecast [MOVES]  see the encounters ahead, or try moves out for free (f)
   plans [MOVES]     the same, but with the burns that the rivals intend (p)
   route NAME...     find the cheapest and quickest ways to report these (r)
@@ -42,7 +48,8 @@ const commands = """
   help, quit        (h, q)
   """
 
-pub type Session { contest: Contest, has_quit: Bool = false }
+// `held` is the rest of the last line that was flown, if a warning stopped it.
+pub type Session { contest: Contest, held: List<Move> = [], has_quit: Bool = false }
   // Nothing that the player types can refill a tank or take back a credit.
   claim every method { @contest.state.comes_after(old @contest.state) }
 
@@ -64,6 +71,7 @@ pub fn Session.respond(edit self, line: Str) -> List<Text> {
   request = command.parse(line) catch mistake { return [correction(mistake)] }
   match request {
     :fly(moves) => @fly(moves)
+    :go => if @held.is_empty() { ["No moves are waiting."] } else { @fly(@held) }
     :forecast(moves) => @forecast(moves)
     :plans(moves) => @plans(moves)
     :route(wanted) => routes.lines(@contest.state, @contest.plans, wanted)
@@ -82,21 +90,23 @@ pub fn Session.quit(edit self) -> List<Text> {
   ["", "You leave after turn {@contest.state.turn} of {last_turn}."] + results(@contest.state)
 }
 
-// Makes all of the moves, or none of them. Any that would come after the end aren't played.
+// Makes the moves until a warning or the end of the game. If any is illegal, it makes none.
 fn Session.fly(edit self, moves: [Move]) -> List<Text> {
   proved require not @contest.state.is_over()
 
   spec start = (old @contest).state
   claim if start.probe(:petrel).can_finish(moves) {
     played = @contest.state.turn - start.turn
-    (played == moves.size or (0 < played < moves.size and @contest.state.is_over()))
+    (played == moves.size
+        or (0 < played < moves.size and (@contest.state.is_over() or @held == moves[played..])))
       and start.probe(:petrel).after_all(moves[..played]) == @contest.state.probe(:petrel)
   } else {
-    @contest == old @contest
+    self == old self
   }
 
   if @refusal(moves) is some(reason) { return [objection(reason)] }
 
+  @held = []
   var lines = List<Text>()
   for at, move in moves {
     // The moves that are left can still be made, and the others have been.
@@ -112,7 +122,15 @@ fn Session.fly(edit self, moves: [Move]) -> List<Text> {
     if @contest.state.is_over() { return lines + ending(@contest.state) }
 
     threats = warnings.due(before, @contest, moves[at..])
-    for threat in threats { lines.append(warnings.lines(@contest, threat)) }
+    if not threats.is_empty() {
+      for threat in threats { lines.append(warnings.lines(@contest, threat)) }
+      @held = moves[at + 1..]
+      break
+    }
+  }
+
+  if not @held.is_empty() {
+    lines.push("Stopped. Type go to fly the rest: {command.spell(@held)}")
   }
 
   lines + overview(@contest.state)

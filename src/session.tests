@@ -264,7 +264,8 @@ test "leaving shows the record of firsts and the scores" {
 
 test "with nothing to be won, the advice says so" {
   var session = Session.new(Game.from_seed(7))
-  _ = session.respond("down up down up down up down up")
+  expect alerts(session.respond("down up down up down up down up")).is_empty()
+  expect session.contest.state.turn == 8
   expect session.respond("advise")
     == ["No flight adds points by turn 32, if the rivals keep to their plans."]
 }
@@ -309,6 +310,83 @@ test "a warning follows the turn's news, and comes before the board" {
       No winning route is left.
     {session.respond("board").join("\n")}
     """)
+}
+
+fn alerts(lines: [Text]) -> List<Text> {
+  lines.filter(line => {
+    line.starts_with("Warning") or line.contains("inning route") or line.starts_with("Stopped")
+  })
+}
+
+// Types the first line of a new game.
+fn opening(seed: Int, line: Str) -> (Session, List<Text>) {
+  var session = Session.new(Game.from_seed(seed))
+  told = session.respond(line)
+  (session, told)
+}
+
+test "a warning stops the line, and go flies the rest" {
+  (stopped, told) = opening(7, "down wait 5 up wait 6")
+  var session = stopped
+  expect told[5..]
+    == [
+      "Warning: Skua now plans to report ammonia on turn 11.",
+      "  No winning route is left.",
+      "Stopped. Type go to fly the rest: wait 6",
+    ] + session.respond("board")
+  expect session.contest.state.turn == 7
+  expect session.respond("up up") == ["That would take you above track 4."]
+
+  advised = session.respond("advise")
+  expect advised[0] == "Advice up to turn 31, if the rivals keep to their plans"
+  expect advised[1..].chunks(2).map(row => "{row[0].cut(':').0}")
+    == ["  2 fuel, +4 by turn 27", "  4 fuel, +6 by turn 27", "  6 fuel, +7 by turn 19"]
+
+  resumed = session.respond("go")
+  expect alerts(resumed).is_empty() and session.contest.state.turn == 13
+  expect (session, resumed) == after_first_race()
+}
+
+test "nothing is held at the start, or after a warning on a line's last move" {
+  var session = opening(7, each("board", "down wait 5 up")).0
+  before = copy session
+  expect session.respond("go") == ["No moves are waiting."]
+  expect session == before
+}
+
+test "held moves outlast a refusal, a mistake or a look, and only go uses them" {
+  stopped = opening(32, "down wait 8 up").0
+  var session = copy stopped, unheld = opening(32, "down wait").0
+  line = each("down down", "wait 0", "go on", "", "plans", "forecast", "advise", "route salt", "h")
+  expect session.respond(line) == unheld.respond(line)
+  expect session == stopped and not session.held.is_empty()
+}
+
+test "flying the winning route discards the held moves" {
+  (stopped, told) = opening(32, "down wait 8 up")
+  expect alerts(told)[2..] == ["Stopped. Type go to fly the rest: wait 7 up"]
+  expect stopped.contest.state.turn == 2
+
+  var session = stopped
+  flown = session.respond("wait 3 down wait up up")
+  expect alerts(flown).is_empty() and told_firsts(flown, :petrel) == [(9, "phosphate", 6)]
+  expect session.contest.state.turn == 9 and session.contest.state.probe(:petrel).fuel == 4
+  expect session.respond("go") == ["No moves are waiting."]
+}
+
+test "two warnings on one turn stop the line once" {
+  (stopped, told) = opening(15, "wait down wait 7 up wait")
+  expect alerts(told)[4..] == ["Stopped. Type go to fly the rest: wait 2 up wait"]
+  expect stopped.contest.state.turn == 7
+
+  var session = stopped
+  expect told_firsts(session.respond("down up up"), :petrel) == [(10, "silica", 3), (10, "salt", 2)]
+}
+
+test "a silent slip doesn't stop the line" {
+  (session, told) = opening(19, "down wait 7 up wait")
+  expect alerts(told)[2..] == ["Stopped. Type go to fly the rest: wait 3 up wait"]
+  expect session.contest.state.turn == 5
 }
 
 test "any line gets an answer" (line: Text) {
