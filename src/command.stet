@@ -5,6 +5,7 @@ import ./plume { Discovery, last_turn }
 pub type Command =
   | fly(List<Move>)
   | go
+  | follow(fuel: Int)
   | forecast(List<Move>)
   | plans(List<Move>)
   | route(List<Discovery>)
@@ -16,7 +17,7 @@ pub type Command =
   | help
   | quit
 
-pub type Mistake = unknown_word | bad_wait | bad_discovery
+pub type Mistake = unknown_word | bad_wait | bad_discovery | bad_row
 
 // A blank line shows the board again, so that a stray Enter never costs a turn.
 pub fn parse(line: Str) -> Command {
@@ -25,6 +26,8 @@ pub fn parse(line: Str) -> Command {
   match words {
     [] | ["board" | "b"] => :board
     ["go" | "g"] => :go
+    ["follow", fuel] => :follow(fuel.to_int() else fail Mistake.bad_row)
+    ["follow", ..] => fail Mistake.bad_row
     ["forecast" | "f", ..] => :forecast(parse_moves(words[1..]))
     ["plans" | "p", ..] => :plans(parse_moves(words[1..]))
     ["route" | "r", ..] => :route(parse_discoveries(words[1..]))

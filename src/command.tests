@@ -42,6 +42,13 @@ test "a route names at least one discovery" {
   expect parse(each("route", "r cheese", "route salt up")) fails :bad_discovery
 }
 
+test "follow takes one number" {
+  expect parse("Follow 0") == :follow(0)
+  expect parse(
+    "follow {each("", "x", "1.5", "2 4", "2 up", "99999999999999999999")}"
+  ) fails :bad_row
+}
+
 test "moves that are spelled out read back the same" (first: Move, rest: List<Move>) {
   moves = ([first] + rest).first_items(last_turn)
   expect parse(spell(moves)) == :fly(moves)

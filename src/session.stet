@@ -41,6 +41,7 @@ const commands = """
   route NAME...     find the cheapest and quickest ways to report these (r)
   advise            find the most points that each amount of fuel can add in the
                     next 24 turns, if the rivals keep to their plans (a)
+  follow N          fly the row that advise shows for N fuel
   spray             list every discovery that's still to be collected (s)
   firsts            show the record of firsts
   board             show the board again (b, or an empty line)
@@ -72,6 +73,7 @@ pub fn Session.respond(edit self, line: Str) -> List<Text> {
   match request {
     :fly(moves) => @fly(moves)
     :go => if @held.is_empty() { ["No moves are waiting."] } else { @fly(@held) }
+    :follow(fuel) => @follow(fuel)
     :forecast(moves) => @forecast(moves)
     :plans(moves) => @plans(moves)
     :route(wanted) => routes.lines(@contest.state, @contest.plans, wanted)
@@ -136,6 +138,14 @@ fn Session.fly(edit self, moves: [Move]) -> List<Text> {
   lines + overview(@contest.state)
 }
 
+fn Session.follow(edit self, fuel: Int) -> List<Text> {
+  proved require not @contest.state.is_over()
+
+  rows = advice.rows(@contest.state, @contest.plans)
+  row = rows.first_where(row => row.fuel() == fuel) else return [correction(:bad_row)]
+  ["Flying: {command.spell(row.moves)}"] + @fly(row.moves)
+}
+
 fn Session.forecast(self, moves: [Move]) -> List<Text> {
   if @refusal(moves) is some(reason) { return [objection(reason)] }
 
@@ -181,6 +191,7 @@ fn correction(mistake: Mistake) -> Text {
   match mistake {
     :unknown_word => "That isn't a command. Type help for the list."
     :bad_discovery => "Name a discovery or several, as in: route salt silica"
+    :bad_row => "Give the fuel of a row that advise shows."
     :bad_wait => "A wait can be from 1 to {last_turn} turns."
   }
 }

@@ -357,7 +357,7 @@ test "nothing is held at the start, or after a warning on a line's last move" {
 test "held moves outlast a refusal, a mistake or a look, and only go uses them" {
   stopped = opening(32, "down wait 8 up").0
   var session = copy stopped, unheld = opening(32, "down wait").0
-  line = each("down down", "wait 0", "go on", "", "plans", "forecast", "advise", "route salt", "h")
+  line = each("down down", "wait 0", "go on", "", "plans", "forecast", "advise", "follow 9", "h")
   expect session.respond(line) == unheld.respond(line)
   expect session == stopped and not session.held.is_empty()
 }
@@ -387,6 +387,49 @@ test "a silent slip doesn't stop the line" {
   (session, told) = opening(19, "down wait 7 up wait")
   expect alerts(told)[2..] == ["Stopped. Type go to fly the rest: wait 3 up wait"]
   expect session.contest.state.turn == 5
+}
+
+test "follow changes nothing unless it's given the fuel of a row" {
+  var session = Session.new(Game.from_seed(2))
+  expect session.respond("follow {each("3", "x", "", "0", "-2", "9")}")
+    == ["Give the fuel of a row that advise shows."]
+  expect session.respond("go") == ["No moves are waiting."]
+  expect session == Session.new(Game.from_seed(2))
+  expect session.prompt().starts_with("Your move for turn 1?")
+}
+
+test "a row that's followed can be stopped by a warning" {
+  (session, told) = opening(4, "follow 0")
+  expect told[0] == "Flying: wait 23" and session.contest.state.turn == 1
+  [warning, route, stop] = alerts(told) else panic("there should be one warning")
+  expect warning == "Warning: Skua now plans to report soda on turn 22."
+  expect route.starts_with("  Winning route, for 4 fuel: ")
+  expect stop == "Stopped. Type go to fly the rest: wait 22"
+}
+
+test "following a row is the same as typing its moves, even with others held" {
+  start = opening(each(4, 7), each("board", "down wait 5 up wait 6")).0
+  rows = start.rows_shown()
+  expect not rows.is_empty()
+  for (fuel, moves) in rows {
+    var followed = copy start, typed = copy start
+    expect followed.respond("follow {fuel}") == ["Flying: {moves}"] + typed.respond(moves)
+    expect followed == typed
+  }
+}
+
+// The fuel and the moves of each row that `advise` prints.
+fn Session.rows_shown(self) -> List<(Text, Text)> {
+  var session = copy self
+  session.respond("advise")[1..]
+    .chunks(2)
+    .map(row => ("{row[0].trim().cut(' ').0}", "{row[1].trim()}"))
+}
+
+test "the help explains mission control's commands, in 80 columns" {
+  expect help().all(line => line.size <= 80)
+  usage = each("advise ", "follow N ", "go ")
+  expect help().any(line => line.starts_with(usage))
 }
 
 test "any line gets an answer" (line: Text) {
