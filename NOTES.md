@@ -55,7 +55,7 @@ None.
 - A warning stops the line after that turn, and the rest is held, even any moves that would come
   after the game's end. `go` flies them as if they had been typed, and nothing else uses them. Any
   other line that's flown discards them. A refused line, a mistake or a command that takes no turn
-  keeps them.
+  keeps them. They're printed as they could be typed, so 95 waits are `wait 48 wait 47`.
 - Every change of a rival's orbit is announced. Its empty-handed passes of the plume and the window
   are left out of both the news and the forecasts.
 - The end of the input is the same as `quit`.

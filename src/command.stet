@@ -80,11 +80,14 @@ fn parse_moves(words: [Str]) -> List<Move> {
 // Writes the moves as the player would type them.
 pub fn spell(moves: [Move]) -> Text {
   var words = List<Text>()
-  for run in moves.chunks_by(move => move) {
-    if run[0] == :wait and run.size > 1 {
-      words.push("wait {run.size}")
-    } else {
-      for move in run { words.push(move.name) }
+  for same in moves.chunks_by(move => move) {
+    // Held moves can go on past the end of the game, for longer than one wait may.
+    for run in same.chunks(last_turn) {
+      if run[0] == :wait and run.size > 1 {
+        words.push("wait {run.size}")
+      } else {
+        for move in run { words.push(move.name) }
+      }
     }
   }
 

@@ -50,6 +50,12 @@ test "follow takes one number" {
 }
 
 test "moves that are spelled out read back the same" (first: Move, rest: List<Move>) {
-  moves = ([first] + rest).first_items(last_turn)
+  moves = [first] + rest
   expect parse(spell(moves)) == :fly(moves)
+}
+
+test "a wait that's too long to type at once is spelled in pieces" {
+  expect spell(List.filled(48, Move.wait)) == "wait 48"
+  expect spell(List.filled(49, Move.wait)) == "wait 48 wait"
+  expect spell(List.filled(95, Move.wait) + [:up]) == "wait 48 wait 47 up"
 }

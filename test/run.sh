@@ -26,6 +26,12 @@ expect_text 'hydrogen, organics and phosphate'
 yes 'wait 48' | head -n 100000 | tr '\n' ' ' | "$PROGRAM" --seed -9223372036854775808 > out
 expect_text 'The mission is over.'
 
+# A warning holds all the rest of such a line, and go flies it.
+{ yes 'wait 48' | head -n 100000 | tr '\n' ' '; echo; yes go | head -n 48; } |
+  timeout 60 "$PROGRAM" --seed 4 > out
+expect_text 'Stopped. Type go to fly the rest: wait 48 wait 48'
+expect_text 'The mission is over.'
+
 # Each answer has to arrive before the next line is typed, even through a pipe.
 mkfifo typed shown
 timeout 60 "$PROGRAM" --seed 7 < typed > shown &
