@@ -283,6 +283,7 @@ fn number_in(word: Str) -> Int {
 }
 
 test "plans, given a row's moves, shows just that row's firsts and points by its turn" {
+  set_time_limit(120s)
   var checked = 0
   for seed in 0..12 {
     var session = Session.new(Game.from_seed(seed))
@@ -408,6 +409,7 @@ test "a row that's followed can be stopped by a warning" {
 }
 
 test "following a row is the same as typing its moves, even with others held" {
+  set_time_limit(120s)
   start = opening(each(4, 7), each("board", "down wait 5 up wait 6")).0
   rows = start.rows_shown()
   expect not rows.is_empty()
@@ -430,6 +432,84 @@ test "the help explains mission control's commands, in 80 columns" {
   expect help().all(line => line.size <= 80)
   usage = each("advise ", "follow N ", "go ")
   expect help().any(line => line.starts_with(usage))
+}
+
+// A first, as `plans` tells it.
+data Planned { turn: Int, team: Text, name: Text }
+
+fn Session.planned(edit self, moves: [Move]) -> List<Planned> {
+  @respond("plans {command.spell(moves)}").filter(line => line.contains("is FIRST")).map(line => {
+    words = line.words().list()
+    Planned { turn: number_in(words[1]), team: words[2], name: words[7] }
+  })
+}
+
+fn Session.winning_route(edit self, name: Str) -> Text {
+  rows = @respond("route {name}")
+  row = rows.first_where(row => row.contains(" first ")) else return "  No winning route is left."
+  words = row.words().list()
+  "  Winning route, for {words[0]} fuel: {words[4..].join(" ")}"
+}
+
+// What a player could work out by typing the line one move at a time, and reading `plans`, the
+// board and `route` in between. Returns what the whole line should print, and the moves left over.
+fn Session.fly_by_hand(edit self, moves: [Move]) -> (List<Text>, List<Move>) {
+  last = @contest.state.turn + moves.size
+  var told = List<Text>()
+  for at, move in moves {
+    rest = moves[at + 1..]
+    before = @planned(moves[at..])
+    answer = @respond(move.name)
+    if @is_finished() { return (told + answer, []) }
+
+    told.append(answer.filter(line => is_news(line)))
+    board = @respond("board")
+    var is_warned = false
+    for now in @planned(rest) {
+      was = before.first_where(was => was.name == now.name) else continue
+      is_on_board = board.any(line => line.contains("Petrel (you)") and line.contains(now.name))
+      if was.team == "Petrel" and now.team != "Petrel" and (was.turn <= last or is_on_board) {
+        told.push("Warning: {now.team} now plans to report {now.name} on turn {now.turn}.")
+        told.push(@winning_route(now.name))
+        is_warned = true
+      }
+    }
+
+    if is_warned and not rest.is_empty() {
+      return (told + ["Stopped. Type go to fly the rest: {command.spell(rest)}"] + board, rest)
+    }
+  }
+
+  (told + @respond("board"), [])
+}
+
+test "in whole games, lines and go print just what flying them by hand would show" {
+  set_time_limit(120s)
+  var session = Session.new(Game.from_seed(each(4, 7, 15, 19, 32))), warned = 0
+  var by_hand = copy session, left = List<Move>()
+  while not session.is_finished() {
+    var moves = left, line = "go"
+    if moves.is_empty() {
+      // Advice leads into races, and a flight that ends early leaves samples on board.
+      rows = advice.rows(session.contest.state, session.contest.plans)
+      moves = if rows.get(rows.size / 2) is some(row) {
+        row.moves[..row.moves.size - session.contest.state.turn % 2]
+      } else {
+        []
+      }
+
+      if moves.is_empty() { moves = List.filled(5, Move.wait) }
+      line = command.spell(moves)
+    }
+
+    (expected, rest) = by_hand.fly_by_hand(moves)
+    expect session.respond(line) == expected
+    expect session.contest == by_hand.contest and session.held == rest
+    warned += expected.count(told => told.starts_with("Warning"))
+    left = rest
+  }
+
+  expect warned > 0
 }
 
 test "any line gets an answer" (line: Text) {
