@@ -60,3 +60,20 @@ test "the forecast's lines are the news that follows, word for word" (
 
   expect foretold[1..] == told
 }
+
+test "the firsts to come are in the order that they're told, which isn't always the record's" {
+  var reordered = 0
+  for seed in 0..300 {
+    (start, courses) = fixtures.crowded(seed)
+    states = future(start, courses)
+    told = states[1..].flat_map(state => news.events(state).filter_map(event => {
+      if event is :first(team, discovery, _) { some((state.turn, team, discovery)) } else { none }
+    }))
+
+    coming = firsts(start, courses)
+    expect coming.map(first => (first.reported, first.sample.team, first.sample.discovery)) == told
+    if not states[states.size - 1].record.firsts.ends_with(coming) { reordered += 1 }
+  }
+
+  expect reordered > 0
+}

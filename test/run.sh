@@ -22,6 +22,12 @@ echo 'route salt soda argon ammonia silica methane cyanide hydrogen organics pho
   timeout 15 "$PROGRAM" --seed 7 > out
 expect_text 'hydrogen, organics and phosphate'
 
+# Advice comes within two seconds. It has the most to weigh while the tank is full.
+for turns in 1 12 24; do
+  { yes wait | head -n $turns; echo advise; } | timeout 2 "$PROGRAM" --seed 4 > out
+  expect_text "Advice up to turn $((turns + 24)),"
+done
+
 # A line may have far more moves than the game has turns.
 yes 'wait 48' | head -n 100000 | tr '\n' ' ' | "$PROGRAM" --seed -9223372036854775808 > out
 expect_text 'The mission is over.'
