@@ -6,7 +6,7 @@ import ./command
 import ./forecast { Courses }
 import ./game { Game }
 import ./news
-import ./orbit { Move, Place, fuel_for, full_tank }
+import ./orbit { Move, Place, Probe, fuel_for, full_tank }
 import ./plume { discovery_count, last_turn }
 import ./record { First, Sample, Team }
 
@@ -19,13 +19,34 @@ pub fn Row.fuel(self) -> Int { fuel_for(@moves) }
 
 fn Row.points(self) -> Int { @firsts.sum(first => first.sample.discovery.points) }
 
+// The player can fly the row, in at most 24 turns that the game still has. Its firsts are just
+// those that the future shown by `plans` gives Petrel by its last move.
+spec fn Row.is_true(self, state: Game, plans: Courses) -> Bool {
+  state.probe(:petrel).can_finish(@moves)
+    and @moves.size <= min(24, 48 - state.turn)
+    and every first: First {
+      @firsts.has(first)
+        == (forecast.foretells(state, [@moves, plans[1], plans[2]], first)
+          and first.sample.team == :petrel
+          and first.reported <= state.turn + @moves.size)
+    }
+}
+
 // The best flight for each amount of fuel that adds more points than any smaller amount, from the
 // cheapest.
 pub fn rows(state: Game, plans: Courses) -> List<Row> {
   proved require forecast.can_all_finish(state, plans)
 
+  claim every row in result { row.is_true(state, plans) }
+
+  // Each row adds something, and more than the one above it.
+  claim every row in result { row.points() > 0 }
+  claim every i in 1..result.size { result[i - 1].points() < result[i].points() }
+
   var kept = List<Row>(), most = 0
   for branch in best_by_fuel(state, plans) {
+    invariant every row in kept { 0 < row.points() <= most }
+
     row = weigh(state, plans, branch.moves)
     if row.points() > most {
       most = row.points()
@@ -50,14 +71,28 @@ fn turns_to_weigh(state: Game) -> Int { min(horizon, last_turn - state.turn) }
 // Some of the player's moves, and the game that they lead to.
 data Branch { moves: List<Move>, state: Game }
 
+// The branch's moves can be flown from this start, and account for its fuel and its track.
+spec fn Branch.came_from(self, start: Probe) -> Bool {
+  start.can_finish(@moves)
+    and @state.probe(:petrel).fuel == start.fuel - fuel_for(@moves)
+    and @state.probe(:petrel).place.track == start.place.track + orbit.climb_of(@moves)
+}
+
 fn Branch.points(self) -> Int { @state.record.points(:petrel) }
 
 // Item N is the shortest branch with the most points for N fuel. If N fuel does no better than a
 // smaller amount, it may be a worse branch, or have no moves.
 fn best_by_fuel(start: Game, plans: Courses) -> List<Branch> {
+  claim every branch in result { start.probe(:petrel).can_finish(branch.moves) }
+  claim every branch in result { branch.moves.size <= turns_to_weigh(start) }
+
   root = Branch { moves: [], state: start }
   var best = List.filled(full_tank + 1, root), frontier: List<Branch> = [root]
   for step in 0..turns_to_weigh(start) {
+    invariant every branch in frontier {
+      branch.came_from(start.probe(:petrel)) and branch.moves.size == step
+    }
+
     frontier = cheapest_of(continuations(frontier, forecast.orders_at(plans, step)))
     for branch in frontier {
       fuel = fuel_for(branch.moves)
@@ -68,15 +103,34 @@ fn best_by_fuel(start: Game, plans: Courses) -> List<Branch> {
   best
 }
 
+fn Branch.next(self, orders: game.Orders) -> Branch {
+  proved require @state.allows(orders)
+
+  claim result.moves == @moves + [orders[0]]
+  claim every start: Probe {
+    if @came_from(start) { result.came_from(start) }
+  }
+
+  Branch { moves: @moves + [orders[0]], state: @state.next(orders) }
+}
+
 // Each branch with each move that the player could add, while the rivals make their planned ones.
 fn continuations(branches: [Branch], planned: game.Orders) -> List<Branch> {
+  claim every next in result {
+    any branch in branches { next.moves.size == branch.moves.size + 1 }
+  }
+
+  claim every start: Probe {
+    if every branch in branches { branch.came_from(start) } {
+      every branch in result { branch.came_from(start) }
+    }
+  }
+
   var longer = List<Branch>()
   for branch in branches {
     for move in Move.all {
       orders: game.Orders = [move, planned[1], planned[2]]
-      if branch.state.allows(orders) {
-        longer.push(Branch { moves: branch.moves + [move], state: branch.state.next(orders) })
-      }
+      if branch.state.allows(orders) { longer.push(branch.next(orders)) }
     }
   }
 
@@ -96,6 +150,8 @@ fn situation(state: Game) -> Situation {
 
 // Keeps only the cheapest branch in each situation, which is what makes the search small.
 fn cheapest_of(branches: [Branch]) -> List<Branch> {
+  claim every branch in result { branches.has(branch) }
+
   var cheapest = Map<Situation, Int>()
   for index, branch in branches {
     edit held = cheapest.get_or_insert(situation(branch.state), index)

@@ -43,6 +43,7 @@ pub fn future(start: Game, courses: Courses) -> List<Game> {
 
   claim result.size > 0 and result[0] == start and result[result.size - 1].is_over()
   claim every k in 0..result.size { result[k].turn == start.turn + k }
+  claim result[result.size - 1].record.firsts.starts_with(start.record.firsts)
   claim every k in 0..result.size - 1 {
     result[k].allows(orders_at(courses, k))
       and result[k + 1] == result[k].next(orders_at(courses, k))
@@ -69,10 +70,21 @@ pub fn future(start: Game, courses: Courses) -> List<Game> {
 pub fn firsts(start: Game, courses: Courses) -> List<First> {
   proved require can_all_finish(start, courses)
 
+  claim every first in result { not start.record.is_credited(first.sample.discovery) }
+  claim every first: First { result.has(first) == foretells(start, courses, first) }
+
   states = future(start, courses)
   states[states.size - 1].record.firsts
     .filter(first => first.reported > start.turn)
     .sorted_by(first => (first.reported, Int(first.sample.team)))
+}
+
+// This first is still to come, and the future of these courses has it.
+pub spec fn foretells(start: Game, courses: Courses, first: First) -> Bool {
+  can_all_finish(start, courses)
+    and first.reported > start.turn
+    and future(start, courses).last() is some(end)
+    and end.record.firsts.has(first)
 }
 
 // The future if the player makes these moves, and nobody changes orbit otherwise.
