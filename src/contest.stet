@@ -38,6 +38,25 @@ pub fn Contest.play(edit self, move: Move) {
   @review_plans()
 }
 
+// The contest one turn later.
+pub fn Contest.after(self, move: Move) -> Contest {
+  proved require not @state.is_over() and @state.probe(:petrel).refusal(move) is none
+
+  claim result.state == @state.next(orders(@plans, move))
+
+  var contest = copy self
+  contest.play(move)
+  contest
+}
+
+// The contest once these moves have been played with nothing else going on, or none if they can't.
+pub spec fn Contest.after_all(self, moves: [Move]) -> Contest? {
+  last = moves.last() else return self
+  before = try @after_all(moves[..moves.size - 1])
+  if before.state.is_over() or before.state.probe(:petrel).refusal(last) is not none { return none }
+  before.after(last)
+}
+
 fn orders(plans: Courses, move: Move) -> game.Orders {
   [move, plans[1].first() else :wait, plans[2].first() else :wait]
 }

@@ -55,6 +55,8 @@ fn choices(state: Game, plans: Courses, wanted: [Discovery]) -> List<Route> {
 pub fn cheapest_win(state: Game, plans: Courses, discovery: Discovery) -> List<Move>? {
   proved require forecast.can_all_finish(state, plans) and not state.record.is_credited(discovery)
 
+  claim if result is some(moves) { state.probe(:petrel).can_finish(moves) }
+
   route = try choices(state, plans, [discovery]).first_where(route => route.wins == 1)
   route.flight.moves
 }

@@ -51,6 +51,8 @@ const commands = """
 
 // `held` is the rest of the last line that was flown, if a warning stopped it.
 pub type Session { contest: Contest, held: List<Move> = [], has_quit: Bool = false }
+  // Held moves can always be flown.
+  claim @contest.state.probe(:petrel).can_finish(@held)
   // Nothing that the player types can refill a tank or take back a credit.
   claim every method { @contest.state.comes_after(old @contest.state) }
 
@@ -96,36 +98,48 @@ pub fn Session.quit(edit self) -> List<Text> {
 fn Session.fly(edit self, moves: [Move]) -> List<Text> {
   proved require not @contest.state.is_over()
 
-  spec start = (old @contest).state
-  claim if start.probe(:petrel).can_finish(moves) {
-    played = @contest.state.turn - start.turn
-    (played == moves.size
-        or (0 < played < moves.size and (@contest.state.is_over() or @held == moves[played..])))
-      and start.probe(:petrel).after_all(moves[..played]) == @contest.state.probe(:petrel)
+  spec start = old @contest
+  claim if start.state.probe(:petrel).can_finish(moves) {
+    played = @contest.state.turn - start.state.turn
+    0 <= played <= moves.size
+      and start.state.probe(:petrel).after_all(moves[..played]) == @contest.state.probe(:petrel)
+      // The rivals do just what they would if the moves were played with no mission control.
+      and start.after_all(moves[..played]) == @contest
+      // No move is flown after a warning.
+      and (every at in 0..played - 1 { not calls_for_warning(start, moves, at) })
+      // Only a warning or the end of the game stops a line, and a warning holds all that's left.
+      and (played == moves.size
+        or (played > 0
+          and (@contest.state.is_over() or calls_for_warning(start, moves, played - 1))))
+      and (@contest.state.is_over() or @held == moves[played..])
   } else {
     self == old self
+  }
+
+  // The last turn that's flown is the only one that can have warnings, and they're all printed.
+  claim if @contest.state.turn > start.state.turn and not @contest.state.is_over() {
+    at = @contest.state.turn - start.state.turn - 1
+    at < moves.size
+      and start.after_all(moves[..at]) is some(before)
+      and warnings.are_all_told(before, @contest, moves[at..], result)
   }
 
   if @refusal(moves) is some(reason) { return [objection(reason)] }
 
   @held = []
   var lines = List<Text>()
-  for at, move in moves {
+  for at in 0..moves.size {
     // The moves that are left can still be made, and the others have been.
     invariant not @contest.state.is_over() and @contest.state.probe(:petrel).can_finish(moves[at..])
-    invariant @contest.state.turn == start.turn + at
-    invariant start.probe(:petrel).after_all(moves[..at]) == @contest.state.probe(:petrel)
+    invariant @contest.state.turn == start.state.turn + at
+    invariant start.state.probe(:petrel).after_all(moves[..at]) == @contest.state.probe(:petrel)
+    invariant start.after_all(moves[..at]) == @contest
+    invariant every done in 0..at { not calls_for_warning(start, moves, done) }
 
     proof orbit.rest_can_be_finished(@contest.state.probe(:petrel), moves[at..])
-    before = copy @contest
-    @contest.play(move)
-    lines.append(news.rival_burns(before.state, @contest.state))
-    lines.append(news.lines(@contest.state))
+    is_warned = fly_turn(edit @contest, moves[at..], edit lines)
     if @contest.state.is_over() { return lines + ending(@contest.state) }
-
-    threats = warnings.due(before, @contest, moves[at..])
-    if not threats.is_empty() {
-      for threat in threats { lines.append(warnings.lines(@contest, threat)) }
+    if is_warned {
       @held = moves[at + 1..]
       break
     }
@@ -136,6 +150,43 @@ fn Session.fly(edit self, moves: [Move]) -> List<Text> {
   }
 
   lines + overview(@contest.state)
+}
+
+// Makes the first of the moves that are left, and adds the turn's news and then its warnings.
+// Returns whether there were any warnings.
+fn fly_turn(edit contest: Contest, left: [Move], edit lines: List<Text>) -> Bool {
+  proved require not contest.state.is_over()
+  proved require left.size > 0 and contest.state.probe(:petrel).can_finish(left)
+
+  claim contest == (old contest).after(left[0])
+  claim contest.state.turn == (old contest).state.turn + 1
+  claim contest.state.probe(:petrel) == (old contest).state.probe(:petrel).after(left[0])
+  claim contest.state.comes_after((old contest).state)
+  claim result == warnings.is_any_due(old contest, contest, left)
+  claim warnings.are_all_told(old contest, contest, left, lines)
+
+  proof orbit.rest_can_be_finished(contest.state.probe(:petrel), left)
+  before = copy contest
+  contest = before.after(left[0])
+  lines.append(news.rival_burns(before.state, contest.state))
+  lines.append(news.lines(contest.state))
+
+  threats = warnings.due(before, contest, left)
+  for done, threat in threats {
+    invariant every told in threats[..done] { lines.has(warnings.headline(told)) }
+
+    lines.append(warnings.lines(contest, threat))
+  }
+
+  not threats.is_empty()
+}
+
+// Whether a warning is due after this move of a line that's flown from `start`.
+spec fn calls_for_warning(start: Contest, moves: [Move], at: Int) -> Bool {
+  0 <= at < moves.size
+    and start.after_all(moves[..at]) is some(before)
+    and start.after_all(moves[..at + 1]) is some(after)
+    and warnings.is_any_due(before, after, moves[at..])
 }
 
 fn Session.follow(edit self, fuel: Int) -> List<Text> {
