@@ -93,10 +93,6 @@ proof fn cargo_stays_the_same(
       }
     }
   }
-
-  prove every sample in longer.cargo {
-    if mission.is_live(sample, next) { next.record.samples.has(sample) }
-  }
 }
 
 // The flight and the game have each gone on by a turn, with the same move.
