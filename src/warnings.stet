@@ -20,6 +20,13 @@ pub fn due(before: Contest, after: Contest, line: [Move]) -> List<First> {
       or after.state.record.has_sample(:petrel, first.sample.discovery)
   })
 
+  // This step keeps the proof quick: whatever is due a warning was at stake.
+  prove every first: First {
+    if is_due(before, after, line, first) {
+      any lost in at_stake { lost.sample.discovery == first.sample.discovery }
+    }
+  }
+
   expected_firsts(after, line[1..]).filter(first => {
     first.sample.team != :petrel
       and at_stake.any(lost => lost.sample.discovery == first.sample.discovery)
