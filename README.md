@@ -28,9 +28,12 @@ The most points win.
 | Type | To |
 |-|-|
 | `down`, `up`, `wait [N]` | move. Moves chain, as in `down wait 3 up` |
+| `go` | fly the moves that a warning held back |
 | `forecast [MOVES]` | see the encounters ahead if nobody else changes orbit |
 | `plans [MOVES]` | see the rivals' plans, and the encounters ahead if they keep to them |
 | `route NAME...` | find ways to report these discoveries, from the cheapest to the quickest |
+| `advise` | see the most points that each amount of fuel can add in the next 24 turns |
+| `follow N` | fly the row that `advise` shows for N fuel |
 | `spray`, `firsts` | list what's still to be collected, or show the record of firsts |
 | `board`, `map` | draw the tracks flat, or as circles |
 | `help`, `quit` | see the rules again, or leave |
@@ -44,15 +47,44 @@ With seed 7, `route ammonia` shows what fuel can buy:
          6        5      10  first  down wait down up up down wait 3 up
 
 The rivals plan 24 turns ahead and think again after every turn. Once they see a sample on board
-your probe, they may burn fuel to beat it, so look at `plans` before a long wait.
+your probe, they may burn fuel to beat it, so mission control keeps watch for you.
+
+### Advice
+
+`advise` takes no turn. It weighs every flight of up to 24 moves against the rivals' plans, and
+shows a row for each amount of fuel that adds more points than any smaller amount. With seed 2:
+
+    Advice up to turn 24, if the rivals keep to their plans
+      2 fuel, +7 by turn 16: organics and salt
+        wait 4 down wait 8 up wait 2
+      4 fuel, +10 by turn 16: methane, organics and salt
+        down wait 4 up wait 3 down wait 3 up wait 2
+      6 fuel, +13 by turn 24: methane, organics, salt and ammonia
+        down wait 4 up wait 3 down wait 3 up wait 3 down wait 3 up wait 2
+
+`follow 4` then flies the row for 4 fuel, as if you had typed its moves.
+
+### Warnings
+
+You're warned if a rival's new plan would take a first that was to be yours, so long as your line
+was to report it by its last move, or its sample is on board. With seed 32, `down wait 8 up` stops
+after turn 2:
+
+    Warning: Fulmar now plans to report phosphate on turn 10.
+      Winning route, for 3 fuel: wait 3 down wait up up
+    Stopped. Type go to fly the rest: wait 7 up
+
+`go` flies the held moves, and may stop again. Flying any other line, such as the winning route,
+discards them. A mistake, a refused line or a command that takes no turn keeps them, but only `go`
+uses them: a bare `forecast` or `plans` still has you coast.
 
 ## What's proved, and what's tested
 
 Proved, for every turn of every game:
 - **Moves.** A probe changes track as it's told, and then travels at that track's speed. An inner
   track is faster than an outer one. No command, forecast, plan or route ever makes an illegal move.
-  Once a line has been read, its moves are flown in order, one a turn, until the game ends. If any
-  of them is illegal, nothing changes.
+  Once a line has been read, its moves are flown in order, one a turn, until a warning or the end
+  of the game. If any of them is illegal, nothing changes.
 - **Fuel.** It never rises or falls below zero, whatever is typed. A change of track costs 1, and
   coasting is free.
 - **Samples.** A probe collects only what's erupting where it stops, and never misses anything there
@@ -70,6 +102,16 @@ Proved, for every turn of every game:
   and the one-line forecast under the board.
 - **Plans and routes.** A rival always has the fuel and the turns to finish its plan, and the plan
   stays on the board. You have the fuel for each route that's offered.
+- **Advice.** You have the fuel and the turns for each row, which has at most 24 moves. Its firsts
+  are just those that the forecast behind `plans` gives you by its last move. Each row adds points,
+  and more than the row above. That the rows are the best ones, and that any are found, is only
+  tested. So are the order of a row's firsts, its printed numbers, and which row `follow` picks.
+- **Warnings.** A line stops after the first turn on which a warning is due, and no sooner unless
+  the game ends. Every warning that's due then is in the answer. The held moves are just the unflown
+  ones, and can always be flown. So can a winning route. The order of the warnings, their wording,
+  that a winning route is `route`'s top one, and that only `go` flies held moves are only tested.
+- **The rivals.** After a line, the game and the rivals' plans are just what playing its flown moves
+  one by one would give, with no advice, warnings or held moves.
 - **The search's rules.** Plans and routes are searched with a second copy of the rules for
   collecting and reporting. From any turn, with anything on board, each report that it predicts is
   credited on that turn, unless another probe gets there no later. It misses none of the probe's
@@ -82,6 +124,10 @@ Only tested:
   of moves in the real game, from the start and from mid-game.
 - That `route` shows the cheapest way to win each number of races, in the same way but from the
   start only, and that each row's numbers come true when it's typed.
+- That `advise` has the best row for each amount of fuel, against trying every sequence of up to 24
+  moves, from the start and from mid-game.
+- That lines and `go` print just what you could work out by typing one move at a time, and reading
+  `plans` and `route` in between, over whole games.
 - That the rivals' plans are good ones, on examples.
 - The deal, when the game ends, the reading of commands, and all that's printed.
 
