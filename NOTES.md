@@ -1,7 +1,11 @@
 # Notes
 
 ## Open questions
-None.
+- Should `undo` be able to give back fuel, or take back a credit? Its ticket takes back "the last
+  turn that was flown", but doesn't name rules 1 and 2, and none of its cases takes back a burn or a
+  first. So those rules stand, and `undo` refuses such a turn. That includes a mistyped `up`.
+- If not, should it at least give back a rival's fuel? Rule 1 speaks only of mine, but SPEC.md's
+  "Fuel never rises" has no such limit, so a rival's burn also makes its turn final.
 
 ## Rules that must always hold
 1. My fuel never rises, and never falls below zero. A change of orbit costs one, and coasting is free.
@@ -16,6 +20,9 @@ None.
    and I have the fuel.
 9. No warning that's due is missed, and no move is flown after one until I ask.
 10. Advice, warnings and held moves never affect the rivals: the same moves give the same game.
+11. A turn that's taken back leaves no trace: from there, the same moves give the same game as if it
+    had never been flown.
+12. An `undo` that's refused changes nothing.
 
 ## Other rules that a player would notice
 - The player is one of the three probes, and the other two are computer teams.
@@ -54,8 +61,15 @@ None.
   top row marked "first" that `route` has for that discovery alone, or says that there's none.
 - A warning stops the line after that turn, and the rest is held, even any moves that would come
   after the game's end. `go` flies them as if they had been typed, and nothing else uses them. Any
-  other line that's flown discards them. A refused line, a mistake or a command that takes no turn
-  keeps them. They're printed as they could be typed, so 95 waits are `wait 48 wait 47`.
+  other line that's flown discards them, and so does taking back a turn. A refused line or `undo`, a
+  mistake or a command that takes no turn keeps them. They're printed as they could be typed, so 95
+  waits are `wait 48 wait 47`.
+- `undo` takes back the last turn that was flown, however long its line was, and then shows the
+  board, with no news and no warning. Typed again, it takes back the turn before. It has no short
+  form, takes nothing after it, and has no redo.
+- A turn is final if any probe spent fuel on it or any discovery was credited (rules 1 and 2), and
+  so are all the turns before it. There, as at the start, `undo` says only "No turn can be taken
+  back."
 - Every change of a rival's orbit is announced. Its empty-handed passes of the plume and the window
   are left out of both the news and the forecasts.
 - The end of the input is the same as `quit`.
