@@ -5,6 +5,7 @@ import ./plume { Discovery, last_turn }
 pub type Command =
   | fly(List<Move>)
   | go
+  | undo
   | follow(fuel: Int)
   | forecast(List<Move>)
   | plans(List<Move>)
@@ -26,6 +27,7 @@ pub fn parse(line: Str) -> Command {
   match words {
     [] | ["board" | "b"] => :board
     ["go" | "g"] => :go
+    ["undo"] => :undo
     ["follow", fuel] => :follow(fuel.to_int() else fail Mistake.bad_row)
     ["follow", ..] => fail Mistake.bad_row
     ["forecast" | "f", ..] => :forecast(parse_moves(words[1..]))

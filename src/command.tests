@@ -49,6 +49,12 @@ test "follow takes one number" {
   ) fails :bad_row
 }
 
+test "undo stands alone, and has no short form" {
+  expect parse(" Undo ") == :undo
+  expect parse("u") == :fly([:up])
+  expect parse(each("undo 2", "undo undo", "undo up", "wait undo")) fails :unknown_word
+}
+
 test "moves that are spelled out read back the same" (first: Move, rest: List<Move>) {
   moves = [first] + rest
   expect parse(spell(moves)) == :fly(moves)

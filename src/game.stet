@@ -60,6 +60,12 @@ pub spec fn Game.comes_after(self, earlier: Game) -> Bool {
     and every i in 0..team_count { @probes[i].fuel <= earlier.probes[i].fuel }
 }
 
+// Whether any probe has spent fuel since the earlier state, or any discovery has been credited.
+pub fn Game.has_burn_or_credit_since(self, earlier: Game) -> Bool {
+  Team.all.any(team => @probe(team).fuel < earlier.probe(team).fuel)
+    or @record.firsts != earlier.record.firsts
+}
+
 // The game one turn later. Everyone moves at once, and then collects or transmits where they stop.
 pub fn Game.next(self, orders: Orders) -> Game {
   require @allows(orders)

@@ -36,6 +36,8 @@ const commands = """
   down, up          change track, for 1 fuel and one turn (d, u)
   wait [N]          coast for one turn, or N (w). Moves chain: down wait 3 up
   go                fly the moves that a warning held back (g)
+  undo              take back the last turn and discard any held moves, unless
+                    any probe spent fuel or scored on that turn
   forecast [MOVES]  see the encounters ahead, or try moves out for free (f)
   plans [MOVES]     the same, but with the burns that the rivals intend (p)
   route NAME...     find the cheapest and quickest ways to report these (r)
@@ -49,8 +51,12 @@ const commands = """
   help, quit        (h, q)
   """
 
-// `held` is the rest of the last line that was flown, if a warning stopped it.
-pub type Session { contest: Contest, held: List<Move> = [], has_quit: Bool = false }
+pub type Session {
+  contest: Contest,
+  past: List<Contest> = [],  // the contest just before each turn so far, oldest first
+  held: List<Move> = [],     // the rest of the last line that was flown, if a warning stopped it
+  has_quit: Bool = false,
+}
   // Held moves can always be flown.
   claim @contest.state.probe(:petrel).can_finish(@held)
   // Nothing that the player types can refill a tank or take back a credit.
@@ -75,6 +81,7 @@ pub fn Session.respond(edit self, line: Str) -> List<Text> {
   match request {
     :fly(moves) => @fly(moves)
     :go => if @held.is_empty() { ["No moves are waiting."] } else { @fly(@held) }
+    :undo => @undo()
     :follow(fuel) => @follow(fuel)
     :forecast(moves) => @forecast(moves)
     :plans(moves) => @plans(moves)
@@ -137,6 +144,7 @@ fn Session.fly(edit self, moves: [Move]) -> List<Text> {
     invariant every done in 0..at { not calls_for_warning(start, moves, done) }
 
     proof orbit.rest_can_be_finished(@contest.state.probe(:petrel), moves[at..])
+    @past.push(@contest)
     is_warned = fly_turn(edit @contest, moves[at..], edit lines)
     if @contest.state.is_over() { return lines + ending(@contest.state) }
     if is_warned {
@@ -187,6 +195,19 @@ spec fn calls_for_warning(start: Contest, moves: [Move], at: Int) -> Bool {
     and start.after_all(moves[..at]) is some(before)
     and start.after_all(moves[..at + 1]) is some(after)
     and warnings.is_any_due(before, after, moves[at..])
+}
+
+// Takes back the last turn, unless that would refill a tank or take back a credit.
+fn Session.undo(edit self) -> List<Text> {
+  if @past.last() is some(before) and not @contest.state.has_burn_or_credit_since(before.state) {
+    turn = @contest.state.turn
+    @contest = before
+    @past.truncate(@past.size - 1)
+    @held = []
+    return ["Turn {turn} is taken back."] + overview(@contest.state)
+  }
+
+  ["No turn can be taken back."]
 }
 
 fn Session.follow(edit self, fuel: Int) -> List<Text> {

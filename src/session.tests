@@ -512,6 +512,122 @@ test "in whole games, lines and go print just what flying them by hand would sho
   expect warned > 0
 }
 
+// Types `undo`, which has to take back this turn and then show just the board.
+fn Session.expect_undo(edit self, turn: Int) {
+  told = @respond("undo")
+  expect told == ["Turn {turn} is taken back."] + @respond("board")
+  expect told[2] == if turn == 1 { "At the start" } else { "After turn {turn - 1} of 48" }
+  expect @prompt().starts_with("Your move for turn {turn}?")
+}
+
+fn Session.expect_no_undo(edit self) {
+  before = copy self
+  expect @respond("undo") == ["No turn can be taken back."]
+  expect self == before
+}
+
+fn Session.carried_by(self, team: Team) -> List<plume.Discovery> {
+  @contest.state.record.cargo(team).map(sample => sample.discovery)
+}
+
+test "there's nothing to take back at the start" {
+  var session = Session.new(Game.from_seed(7))
+  session.expect_no_undo()
+  expect session.respond("undo 2") == ["That isn't a command. Type help for the list."]
+  expect session.prompt().starts_with("Your move for turn 1?")
+}
+
+test "undo takes back one turn of a wait that was too long" {
+  var session = opening(2, "wait 4 down wait 9").0
+  session.expect_undo(14)
+  expect session.carried_by(:petrel) == [:organics]
+
+  told = session.respond("up wait 2")
+  expect told.has("  Turn 14: Petrel crosses the outer plume and collects salt.")
+  expect told_firsts(told, :petrel).has((16, "salt", 2))
+}
+
+test "undo goes back as far as the start, and the rivals' first plans" {
+  var session = opening(15, "wait").0
+  session.expect_undo(1)
+  expect session.respond("plans")[..2] == [
+    "Skua's plan, for 4 fuel: wait 2 down wait 6 up wait 4 down wait 3 up",
+    "Fulmar's plan, for 2 fuel: wait 6 down wait 10 up wait",
+  ]
+  session.expect_no_undo()
+}
+
+test "looks and refused lines make no difference to what's taken back" {
+  var session = opening(7, "down wait 4").0, direct = opening(7, "down wait").0
+  session.expect_undo(5)
+  _ = session.respond("plans")
+  expect session.respond("up up up") == ["That would take you above track 4."]
+  session.expect_undo(4)
+  _ = session.respond("wait")
+  session.expect_undo(4)
+  session.expect_undo(3)
+  for look in ["board", "plans", "advise"] { expect session.respond(look) == direct.respond(look) }
+  expect session == direct
+}
+
+test "taking back a warning's turn discards the held moves, and the warning can come again" {
+  var session = opening(19, "down wait 7 up wait").0
+  expect session.carried_by(:petrel) == [:organics]
+  session.expect_undo(5)
+  expect session.carried_by(:petrel).is_empty()
+  expect session.respond("plans")[1]
+    == "Fulmar's plan, for 3 fuel: wait 4 up wait 2 down wait up wait 6"
+  expect session.respond("go") == ["No moves are waiting."]
+
+  told = alerts(session.respond("wait 4 up wait"))
+  expect session.contest.state.turn == 5
+  expect told[0] == "Warning: Fulmar now plans to report organics on turn 9."
+  expect told[2..] == ["Stopped. Type go to fly the rest: wait 3 up wait"]
+}
+
+test "a rival's sample is taken back too, and collected again" {
+  collected = "  Turn 4: Fulmar crosses the inner plume and collects phosphate."
+  var session = Session.new(Game.from_seed(32))
+  expect session.respond("down wait 3").has(collected)
+  session.expect_undo(4)
+  expect session.carried_by(:fulmar).is_empty()
+  expect session.respond("wait").has(collected)
+}
+
+test "undo never gives the player's fuel back" {
+  var session = alone(2)
+  _ = session.respond("wait {each("down", "up")} wait")
+  session.expect_undo(3)
+  session.expect_no_undo()
+}
+
+test "undo never gives a rival's fuel back" {
+  (seed, burn) =
+    each((2, "  Turn 1: Skua drops to track 2."), (32, "  Turn 1: Fulmar drops to track 2."))
+  var session = Session.new(Game.from_seed(seed))
+  expect session.respond("wait").has(burn)
+  session.expect_no_undo()
+}
+
+test "undo never takes back a credit, even if nobody spent fuel" {
+  team = each(Team.all)
+  var probes = [bystander(), bystander(), bystander()]
+  probes[Int(team)] = probe_at(3, 4, 0)
+  eruptions = [eruption(:silica, :outer, 1, 9), eruption(:salt, :inner, 30, 35)]
+  var session = Session.new(Game.new(0, probes, eruptions))
+  expect told_firsts(session.respond("wait 11"), team) == [(10, "silica", 3)]
+  session.expect_undo(11)
+  session.expect_no_undo()
+}
+
+test "held moves outlast an undo that's refused" {
+  var session = opening(7, "down wait 5 up wait 6").0
+  session.expect_no_undo()
+  expect session.respond("go") == after_first_race().1
+}
+
+test "the help explains undo" { expect help().any(line => line.starts_with("undo ")) }
+
 test "any line gets an answer" (line: Text) {
   var session = alone(2)
   expect not session.respond(line).is_empty()
