@@ -25,6 +25,15 @@ test "a game ends sooner if every discovery has been reported" with scenarios {
   })
 }
 
+test "the turn that ends the game can't be taken back" with scenarios {
+  with_game(() => {
+    run = run_command("--seed 1", input: "wait 47\nundo\nwait 2\nundo\n")
+    expect run.exit_code == 0 and run.stdout.contains("\nTurn 47 is taken back.\n")
+    expect run.stdout.count("taken back") == 1
+    expect run.stdout.contains("\nThe mission is over.\nRecord of firsts")
+  })
+}
+
 test "the end of the input is the same as quit" with scenarios {
   with_game(() => {
     ended = run_command("--seed 7", input: "down\r\nwait 2")

@@ -1,3 +1,4 @@
+import random
 import ./fixtures { bystander, eruption, probe_at }
 
 fn alone(fuel: orbit.Fuel) -> Session {
@@ -624,6 +625,58 @@ test "held moves outlast an undo that's refused" {
   var session = opening(7, "down wait 5 up wait 6").0
   session.expect_no_undo()
   expect session.respond("go") == after_first_race().1
+}
+
+// The other session never types undo. Which turns are final is worked out from what's typed and
+// what the news tells.
+test "in whole games, flying too far and stepping back leaves no trace" {
+  set_time_limit(120s)
+  seed = each(2, 7, 19)
+  var rng = random.new(seed), session = Session.new(Game.from_seed(seed))
+  var direct = copy session, taken_back = 0, refused = 0
+  loop {
+    var moves = [Move.all[rng.below(3)]] + List.filled(rng.below(8), Move.wait)
+    if session.refusal(moves) is not none { continue }
+
+    start = session.contest.state.turn
+    told = session.respond(command.spell(moves))
+    if session.is_finished() { break }
+
+    moves.truncate(session.contest.state.turn - start)
+    for _ in 0..rng.between(1, moves.size) {
+      turn = start + moves.size
+      if moves.last() != :wait or tells_of_burn_or_first(told, turn) {
+        session.expect_no_undo()
+        refused += 1
+        break
+      }
+
+      session.expect_undo(turn)
+      _ = moves.pop()
+      taken_back += 1
+    }
+
+    for move in moves { _ = direct.respond(move.name) }
+    expect session.contest == direct.contest and session.past == direct.past
+  }
+
+  expect taken_back > 5 and refused > 5
+}
+
+fn tells_of_burn_or_first(lines: [Text], turn: Int) -> Bool {
+  lines
+    .filter(line => line.starts_with("  Turn {turn}:"))
+    .any(line => line.contains(" to track ") or line.contains(" is FIRST "))
+}
+
+test "undo can go all the way back from the last turn" {
+  probes = [bystander(), bystander(), bystander()]
+  start = Session.new(Game.new(0, probes, [eruption(:silica, :outer, 1, 9)]))
+  var session = copy start
+  _ = session.respond("wait 47")
+  for turn in reverse 1..48 { session.expect_undo(turn) }
+  session.expect_no_undo()
+  expect session == start
 }
 
 test "the help explains undo" { expect help().any(line => line.starts_with("undo ")) }

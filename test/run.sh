@@ -38,6 +38,17 @@ expect_text 'The mission is over.'
 expect_text 'Stopped. Type go to fly the rest: wait 48 wait 48'
 expect_text 'The mission is over.'
 
+# Taking back the warning's turn discards them all.
+{ yes 'wait 48' | head -n 100000 | tr '\n' ' '; printf '\nundo\ngo\n'; } > waits_then_undo
+timeout 60 "$PROGRAM" --seed 8 < waits_then_undo > out
+expect_text 'Turn 1 is taken back.'
+expect_text 'No moves are waiting.'
+
+# But they stay held if that turn had a burn, which can't be taken back.
+{ printf 'down wait 7 up '; cat waits_then_undo; } | timeout 60 "$PROGRAM" --seed 19 > out
+expect_text 'No turn can be taken back.'
+expect_text 'Stopped. Type go to fly the rest: wait 4 up wait 48 wait 48'
+
 # Each answer has to arrive before the next line is typed, even through a pipe.
 mkfifo typed shown
 timeout 60 "$PROGRAM" --seed 7 < typed > shown &
