@@ -57,6 +57,10 @@ pub type Session {
   held: List<Move> = [],     // the rest of the last line that was flown, if a warning stopped it
   has_quit: Bool = false,
 }
+  // Each step into the past goes back by one turn.
+  claim every at, earlier in @past {
+    earlier.state.turn + (@past.size - at) == @contest.state.turn
+  }
   // Held moves can always be flown.
   claim @contest.state.probe(:petrel).can_finish(@held)
   // Nothing that the player types can refill a tank or take back a credit.
@@ -76,6 +80,11 @@ pub fn Session.prompt(self) -> Text {
 
 pub fn Session.respond(edit self, line: Str) -> List<Text> {
   require not @is_finished()
+
+  // A line that takes no turn makes no difference to the game, or to what undo takes back.
+  claim if @contest.state.turn == (old @contest).state.turn {
+    @contest == old @contest and @past == old @past
+  }
 
   request = command.parse(line) catch mistake { return [correction(mistake)] }
   match request {
@@ -131,6 +140,11 @@ fn Session.fly(edit self, moves: [Move]) -> List<Text> {
       and warnings.are_all_told(before, @contest, moves[at..], result)
   }
 
+  // Each turn that's flown is remembered by itself, however long the line is.
+  claim @past.starts_with(old @past)
+    and @past.size == (old @past).size + @contest.state.turn - start.state.turn
+    and are_stages(@past[(old @past).size..], start, moves)
+
   if @refusal(moves) is some(reason) { return [objection(reason)] }
 
   @held = []
@@ -142,6 +156,8 @@ fn Session.fly(edit self, moves: [Move]) -> List<Text> {
     invariant start.state.probe(:petrel).after_all(moves[..at]) == @contest.state.probe(:petrel)
     invariant start.after_all(moves[..at]) == @contest
     invariant every done in 0..at { not calls_for_warning(start, moves, done) }
+    invariant @past.starts_with(old @past) and @past.size == (old @past).size + at
+    invariant are_stages(@past[(old @past).size..], start, moves)
 
     proof orbit.rest_can_be_finished(@contest.state.probe(:petrel), moves[at..])
     @past.push(@contest)
@@ -197,8 +213,27 @@ spec fn calls_for_warning(start: Contest, moves: [Move], at: Int) -> Bool {
     and warnings.is_any_due(before, after, moves[at..])
 }
 
+// These are the contests just before each of the first moves of a line that's flown from `start`.
+spec fn are_stages(stages: [Contest], start: Contest, moves: [Move]) -> Bool {
+  stages.size <= moves.size
+    and every at in 0..stages.size { start.after_all(moves[..at]) == stages[at] }
+}
+
 // Takes back the last turn, unless that would refill a tank or take back a credit.
 fn Session.undo(edit self) -> List<Text> {
+  claim if (old @past).last() is some(before)
+      and before.state.record.firsts == (old @contest).state.record.firsts
+      and every team: Team {
+        before.state.probe(team).fuel <= (old @contest).state.probe(team).fuel
+      } {
+    @contest == before
+      and @past + [before] == old @past
+      and @held.is_empty()
+      and @has_quit == old @has_quit
+  } else {
+    self == old self and result == ["No turn can be taken back."]
+  }
+
   if @past.last() is some(before) and not @contest.state.has_burn_or_credit_since(before.state) {
     turn = @contest.state.turn
     @contest = before
@@ -208,6 +243,24 @@ fn Session.undo(edit self) -> List<Text> {
   }
 
   ["No turn can be taken back."]
+}
+
+// Flying a turn and taking it back leaves no trace, except that no moves are held. If the turn
+// isn't taken back, nothing changes.
+pub fn undo_leaves_no_trace(start: Session, move: Move) -> Bool {
+  require not start.is_finished() and start.refusal([move]) is none
+
+  claim result
+
+  var session = copy start
+  _ = session.fly([move])
+  flown = copy session
+  _ = session.undo()
+  if flown.contest.state.has_burn_or_credit_since(start.contest.state) {
+    session == flown
+  } else {
+    session == Session { ..start, held: [] }
+  }
 }
 
 fn Session.follow(edit self, fuel: Int) -> List<Text> {
