@@ -29,6 +29,7 @@ The most points win.
 |-|-|
 | `down`, `up`, `wait [N]` | move. Moves chain, as in `down wait 3 up` |
 | `go` | fly the moves that a warning held back |
+| `undo` | take back the last turn |
 | `forecast [MOVES]` | see the encounters ahead if nobody else changes orbit |
 | `plans [MOVES]` | see the rivals' plans, and the encounters ahead if they keep to them |
 | `route NAME...` | find ways to report these discoveries, from the cheapest to the quickest |
@@ -75,8 +76,22 @@ after turn 2:
     Stopped. Type go to fly the rest: wait 7 up
 
 `go` flies the held moves, and may stop again. Flying any other line, such as the winning route,
-discards them. A mistake, a refused line or a command that takes no turn keeps them, but only `go`
-uses them: a bare `forecast` or `plans` still has you coast.
+discards them, and so does taking back a turn. A mistake, a refused line or a command that takes no
+turn keeps them, but only `go` uses them: a bare `forecast` or `plans` still has you coast.
+
+### Taking back a turn
+
+`undo` takes back the last turn that was flown: one turn, however long its line was. With seed 2,
+`wait 4 down wait 9` waits a turn too long to collect salt. `undo` says "Turn 14 is taken back." and
+shows the board, and then `up wait 2` wins it.
+
+The moon, the probes, the samples and the rivals' plans are all as they were just before that turn,
+and any held moves are discarded. Type `undo` again to go back further. There's no short form and no
+redo, and the turn that ends the game also ends the program.
+
+Fuel never rises and a credit is never taken back, so **`undo` stops at a turn on which any probe
+spent fuel or scored.** There, as at the start, it says "No turn can be taken back." and changes
+nothing, so held moves stay held.
 
 ## What's proved, and what's tested
 
@@ -110,6 +125,11 @@ Proved, for every turn of every game:
   the game ends. Every warning that's due then is in the answer. The held moves are just the unflown
   ones, and can always be flown. So can a winning route. The order of the warnings, their wording,
   that a winning route is `route`'s top one, and that only `go` flies held moves are only tested.
+- **Undo.** It goes back one turn, to just the game and the rivals' plans that there were then, and
+  holds no moves. Nothing is left of the turn, even in what a further `undo` takes back, and a line
+  that takes no turn makes no difference to that. It's refused only if there's no turn left, or the
+  last one spent fuel or gave a credit, and then it changes nothing. That it's the word `undo` that
+  does this, and what's printed when a turn is taken back, are only tested.
 - **The rivals.** After a line, the game and the rivals' plans are just what playing its flown moves
   one by one would give, with no advice, warnings or held moves.
 - **The search's rules.** Plans and routes are searched with a second copy of the rules for

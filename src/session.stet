@@ -30,14 +30,16 @@ const rules = """
   first that your line was to report, you get a warning and any route that still
   wins. The line stops, and its other moves are held until you type go, or fly
   another line in their place.
+
+  If you miscount, undo steps back one turn at a time. Fuel and firsts are
+  final, so it can't take back a turn on which any probe spent fuel or scored.
   """
 
 const commands = """
   down, up          change track, for 1 fuel and one turn (d, u)
   wait [N]          coast for one turn, or N (w). Moves chain: down wait 3 up
   go                fly the moves that a warning held back (g)
-  undo              take back the last turn and discard any held moves, unless
-                    any probe spent fuel or scored on that turn
+  undo              take back the last turn, and discard any held moves
   forecast [MOVES]  see the encounters ahead, or try moves out for free (f)
   plans [MOVES]     the same, but with the burns that the rivals intend (p)
   route NAME...     find the cheapest and quickest ways to report these (r)
