@@ -95,60 +95,65 @@ nothing, so held moves stay held.
 
 ## What's proved, and what's tested
 
+The proofs are about what the game works out. Reading your line, handing it to the right command
+and printing the answer are only tested, for every rule below.
+
 Proved, for every turn of every game:
 - **Moves.** A probe changes track as it's told, and then travels at that track's speed. An inner
   track is faster than an outer one. No command, forecast, plan or route ever makes an illegal move.
-  Once a line has been read, its moves are flown in order, one a turn, until a warning or the end
-  of the game. If any of them is illegal, nothing changes.
+  A line's moves are flown in order, one a turn, until a warning or the end of the game. If any of
+  them is illegal, nothing changes.
 - **Fuel.** It never rises or falls below zero, whatever is typed. A change of track costs 1, and
   coasting is free.
 - **Samples.** A probe collects only what's erupting where it stops, and never misses anything there
   that's still to be won.
 - **Credits.** Each discovery is credited at most once, and a credit is never taken back. It goes to
-  a probe that's in the window with a sample from an earlier turn, on the first turn that there is
-  one. A dead heat goes to the earlier sample, then to the team that had fewer points when it was
-  collected, and then to the first of Petrel, Skua and Fulmar.
+  the first probe to be in the window with a sample from an earlier turn. In a dead heat, when
+  several get there on one turn, it goes to the earlier sample, then to the team that had fewer
+  points when it was collected, and then to the first of Petrel, Skua and Fulmar.
 - **Scores.** A team's points are just those of its own firsts. The leaders are the teams with the
   most points and, among those, the most fuel. What each discovery is worth is only tested.
 - **Forecasts.** If you make the moves that a forecast was for, and nobody else changes orbit, each
   turn has exactly the encounters that were forecast for it. No encounter is made up, and no flyby,
-  stop in the window or first is left out. That it's given the moves that you typed is only tested.
-  So are picking out the ones to tell, telling each just once, their wording, who is named as beaten
-  and the one-line forecast under the board.
+  stop in the window or first is left out. Which of them are shown, who is named as beaten and the
+  one-line forecast under the board are only tested.
 - **Plans and routes.** A rival always has the fuel and the turns to finish its plan, and the plan
-  stays on the board. You have the fuel for each route that's offered.
+  stays on the board. You have the fuel for each route that's offered. Whether a route is marked
+  "first" or "beaten" is only tested.
+- **The search behind them.** If a flight that it finds is flown, each report that it predicts
+  scores on that turn, unless another probe reports that discovery by then. It isn't proved to find
+  the best flights, or any.
 - **Advice.** You have the fuel and the turns for each row, which has at most 24 moves. Its firsts
-  are just those that the forecast behind `plans` gives you by its last move. Each row adds points,
-  and more than the row above. That the rows are the best ones, and that any are found, is only
-  tested. So are the order of a row's firsts, its printed numbers, and which row `follow` picks.
+  are just those that `plans` would give you by its last move. Each row adds points, and more than
+  the row above. That the rows are the best ones, and that any are found, is only tested. So are the
+  order of a row's firsts, and which row `follow` picks.
 - **Warnings.** A line stops after the first turn on which a warning is due, and no sooner unless
-  the game ends. Every warning that's due then is in the answer. The held moves are just the unflown
-  ones, and can always be flown. So can a winning route. The order of the warnings, their wording,
-  that a winning route is `route`'s top one, and that only `go` flies held moves are only tested.
+  the game ends. You get every warning that's due then. The held moves are just the unflown ones,
+  and can always be flown. A warning's route can be flown too, but that it wins is only tested. So
+  are the order of the warnings, and that only `go` flies held moves.
 - **Undo.** It goes back one turn, to just the game and the rivals' plans that there were then, and
-  holds no moves. Nothing is left of the turn, even in what a further `undo` takes back, and a line
-  that takes no turn makes no difference to that. It's refused only if there's no turn left, or the
-  last one spent fuel or gave a credit, and then it changes nothing. That it's the word `undo` that
-  does this, and what's printed when a turn is taken back, are only tested.
-- **The rivals.** After a line, the game and the rivals' plans are just what playing its flown moves
-  one by one would give, with no advice, warnings or held moves.
-- **The search's rules.** Plans and routes are searched with a second copy of the rules for
-  collecting and reporting. From any turn, with anything on board, each report that it predicts is
-  credited on that turn, unless another probe gets there no later. It misses none of the probe's
-  credits for what it's looking for, except where it expected a rival to win or tie. Each flight
-  that's found has just the reports that those rules give its moves. Which flights the search keeps,
-  and that it finds any, is only tested.
+  discards any held moves. Nothing is left of that turn. A line that takes no turn makes no
+  difference to what's taken back. It's refused only if there's no turn left, or if any probe spent
+  fuel or scored on the last one, and then it changes nothing.
+- **The rivals.** Advice, warnings and held moves don't affect them. After a line, the game and the
+  rivals' plans are just what playing its flown moves one by one would give.
+
+**Known to be wrong:** `route` can miss a flight that wins a dead heat. It may then show only a
+dearer win, or none, and a warning may say "No winning route is left." when there is one. `plans`
+gives the right answer for any moves that you try. [REVIEWS.md](REVIEWS.md) has examples.
 
 Only tested:
-- That the search and `route` find the cheapest and quickest flights, against trying every sequence
-  of moves in the real game, from the start and from mid-game.
-- That `route` shows the cheapest way to win each number of races, in the same way but from the
-  start only, and that each row's numbers come true when it's typed.
+- That `route` finds the cheapest and quickest flights when no rival is in the race, against trying
+  every sequence of moves, from the start and from mid-game. That each row's numbers come true when
+  it's typed.
+- That `route` shows the cheapest way to win each number of races, but only from the start of games
+  that are cut down to three discoveries or fewer. In a full game it doesn't always, as said above.
 - That `advise` has the best row for each amount of fuel, against trying every sequence of up to 24
   moves, from the start and from mid-game.
 - That lines and `go` print just what you could work out by typing one move at a time, and reading
   `plans` and `route` in between, over whole games.
-- That the rivals' plans are good ones, on examples.
-- The deal, when the game ends, the reading of commands, and all that's printed.
+- That the rivals' search finds the races that an earlier report or sample would win, against trying
+  every sequence of moves. That they pick good plans, on examples.
+- The deal, and when the game ends.
 
 Checked as the game runs: that no line is answered once the game is over.
