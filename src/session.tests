@@ -409,6 +409,46 @@ test "a row that's followed can be stopped by a warning" {
   expect stop == "Stopped. Type go to fly the rest: wait 22"
 }
 
+// The fuel, the turns and the race of each row that `route` prints. The moves of a row that's
+// marked "first" have to win every race.
+fn Session.routes_shown(edit self, names: Str) -> List<Text> {
+  @respond("route {names}")[2..].map(row => {
+    cells = row.split_text("  ").filter(cell => not cell.is_blank()).map(cell => cell.trim())
+    won = told_firsts(@respond("plans {cells[4]}"), :petrel)
+    expect (cells[3] == "first") == names.words().all(name => won.any(first => first.1 == name))
+    cells[..4].join(" | ")
+  })
+}
+
+test "route shows a win by a dead heat, in place of a loss for the same fuel" {
+  var session = opening(340, "wait 7").0
+  expect session.routes_shown("phosphate") == ["2 | 23 | 27 | first"]
+
+  session = Session.new(Game.from_seed(36))
+  expect session.routes_shown("salt") == ["2 | 42 | 43 | first", "4 | 40 | 43 | first"]
+}
+
+test "route shows a dearer way to win a dead heat for one of several names" {
+  var session = opening(242, "down wait 3").0
+  expect session.routes_shown("silica ammonia") == [
+    "1 | 23, 23 | 24, 24 | 1 of 2",
+    "3 | 23, 19 | 24, 24 | 1 of 2",
+    "5 | 23, 19 | 24, 24 | first",
+  ]
+}
+
+test "a warning gives a route that wins only by a dead heat" {
+  var session = opening(683, "wait 2 down").0
+  told = alerts(session.respond("wait 11 up wait 4 down wait 3 up"))
+  expect session.contest.state.turn == 4
+  expect told[0] == "Warning: Skua now plans to report ammonia on turn 24."
+  expect told[1].starts_with("  Winning route, for 5 fuel: ")
+  expect told[1] == session.winning_route("ammonia")
+
+  rows = session.routes_shown("ammonia").map(row => row.split_text(" | ").map(cell => "{cell}"))
+  expect rows.map(row => "{row[0]} {row[3]}") == ["1 beaten", "3 beaten", "5 first"]
+}
+
 test "following a row is the same as typing its moves, even with others held" {
   set_time_limit(120s)
   start = opening(each(4, 7), each("board", "down wait 5 up wait 6")).0
