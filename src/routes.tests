@@ -1,6 +1,8 @@
+import random
 import ./contest { Contest }
 import ./fixtures { bystander, coast, eruption, probe_at }
 import ./orbit { Fuel, Probe }
+import ./plume { Eruption, Side }
 import ./record { First, Sample }
 
 const no_plans: Courses = [[], [], []]
@@ -88,56 +90,92 @@ test "there's no route to what's out of reach or already reported" {
     == ["Too late: silica has been reported."]
 }
 
-// The fuel that a flight burns, the turn of its last report, and the total of its samples' turns.
-data Outcome { fuel: Int, reported: Int, sampled: Int }
+// The fuel that a flight burns, the races that it wins, the turn of its last report, and the total
+// of its samples' turns.
+data Outcome { fuel: Int, wins: Int, reported: Int, sampled: Int }
 
 fn Outcome.is_as_good_as(self, other: Outcome) -> Bool {
-  @fuel <= other.fuel and (@reported, @sampled) <= (other.reported, other.sampled)
+  @fuel <= other.fuel
+    and @wins >= other.wins
+    and (@reported, @sampled) <= (other.reported, other.sampled)
+}
+
+// The player's probe, with the turn on which it sampled each named discovery, and how many of them
+// it has sent. A route goes on to collect and report even what a rival has won by then.
+data Errand { probe: Probe, samples: List<(Discovery, Int)>, sent: Int }
+
+// Returns none if the move leaves one of the eruptions behind for good.
+fn Errand.after(self, move: Move, turn: Int, moon: Int, eruptions: [Eruption]) -> Errand? {
+  var next = Errand { ..self, probe: @probe.after(move) }
+  place = next.probe.place
+  if place.is_in_window() { next.sent = @samples.size }
+  for eruption in eruptions {
+    if @samples.any(sample => sample.0 == eruption.discovery) { continue }
+    if place.sector == moon and eruption.reaches(place.track, turn) {
+      next.samples.push((eruption.discovery, turn))
+    } else if turn >= eruption.through {
+      return none
+    }
+  }
+
+  next
 }
 
 // Plays every sequence of the player's moves in the real game, and lists how each one that reports
 // all of these discoveries ends. Two games are merged only if they're exactly the same.
-fn every_outcome(start: Game, wanted: [Discovery]) -> List<Outcome> {
-  var outcomes = List<Outcome>(), states: List<Game> = [start]
-  while not states.is_empty() {
-    var following = List<Game>(), seen = Set<(Probe, List<Sample>, List<First>)>()
-    for state in states {
-      probe = state.probe(:petrel)
-      won = state.record.firsts.filter(first => wanted.has(first.sample.discovery))
-      if won.size == wanted.size {
-        fuel = start.probe(:petrel).fuel - probe.fuel
-        sampled = won.sum(first => Int(first.sample.turn))
-        outcomes.push_unique(Outcome { fuel, reported: state.turn, sampled })
-        continue
-      }
+fn every_outcome(start: Game, plans: Courses, wanted: [Discovery]) -> List<Outcome> {
+  eruptions = start.eruptions.filter(eruption => wanted.has(eruption.discovery))
+  on_board = start.record.cargo(:petrel)
+    .filter(sample => wanted.has(sample.discovery))
+    .map(sample => (sample.discovery, Int(sample.turn)))
+  launch = Errand { probe: start.probe(:petrel), samples: on_board, sent: 0 }
 
+  var outcomes = List<Outcome>(), games: List<(Errand, Game)> = [(launch, start)]
+  for step in 0..last_turn - start.turn {
+    var following = List<(Errand, Game)>(), seen = Set<(Errand, List<Sample>, List<First>)>()
+    (turn, moon) = (start.turn + step + 1, (start.moon + 3 * (step + 1)) % 24)
+    orders = forecast.orders_at(plans, step)
+    for (before, state) in games {
       for move in Move.all {
-        if not state.allows([move, :wait, :wait]) { continue }
-        next = state.next([move, :wait, :wait])
-        key = (next.probe(:petrel), next.record.samples, next.record.firsts)
-        if not seen.has(key) { following.push(next) }
-        seen.add(key)
+        if before.probe.refusal(move) is not none { continue }
+        errand = before.after(move, turn, moon, eruptions) else continue
+        next = fixtures.play(state, [[move, orders[1], orders[2]]])
+        key = (errand, next.record.samples, next.record.firsts)
+        if errand.sent == wanted.size {
+          outcomes.push_unique(Outcome {
+            fuel: launch.probe.fuel - errand.probe.fuel,
+            wins: next.record.firsts.count(
+              first => first.sample.team == :petrel and wanted.has(first.sample.discovery)
+            ),
+            reported: turn,
+            sampled: errand.samples.sum(sample => sample.1),
+          })
+        } else if not seen.has(key) {
+          seen.add(key)
+          following.push((errand, next))
+        }
       }
     }
 
-    states = following
+    games = following
   }
 
   outcomes
 }
 
-fn unbeaten_outcomes(start: Game, wanted: [Discovery]) -> List<Outcome> {
-  outcomes = every_outcome(start, wanted)
+fn unbeaten_outcomes(start: Game, plans: Courses, wanted: [Discovery]) -> List<Outcome> {
+  outcomes = every_outcome(start, plans, wanted)
   outcomes
     .filter(outcome => outcomes.all(other => other == outcome or not other.is_as_good_as(outcome)))
-    .sorted_by(outcome => outcome.fuel)
+    .sorted_by(outcome => (outcome.fuel, -outcome.wins))
 }
 
-fn offered_outcomes(start: Game, wanted: [Discovery]) -> List<Outcome> {
-  choices(start, no_plans, wanted).map(route => route.flight).map(flight => Outcome {
-    fuel: fuel_for(flight.moves),
-    reported: flight.turn,
-    sampled: flight.reports.sum(report => Int(report.sample.turn)),
+fn offered_outcomes(start: Game, plans: Courses, wanted: [Discovery]) -> List<Outcome> {
+  choices(start, plans, wanted).map(route => Outcome {
+    fuel: fuel_for(route.flight.moves),
+    wins: route.wins,
+    reported: route.flight.turn,
+    sampled: route.flight.reports.sum(report => Int(report.sample.turn)),
   })
 }
 
@@ -151,7 +189,7 @@ test "no way to a discovery is cheaper, quicker or sampled sooner than the route
   seed = each(0..18)
   start = solo(seed, seed % 9)
   wanted = [start.eruptions[0].discovery]
-  expect offered_outcomes(start, wanted) == unbeaten_outcomes(start, wanted)
+  expect offered_outcomes(start, no_plans, wanted) == unbeaten_outcomes(start, no_plans, wanted)
 }
 
 test "the same goes in mid-game, with one sample on board and another to collect" {
@@ -163,7 +201,54 @@ test "the same goes in mid-game, with one sample on board and another to collect
   expect start.record.has_sample(:petrel, held) and not start.record.is_credited(held)
 
   wanted: List<Discovery> = each([held], [next], [held, next])
-  expect offered_outcomes(start, wanted) == unbeaten_outcomes(start, wanted)
+  expect offered_outcomes(start, no_plans, wanted) == unbeaten_outcomes(start, no_plans, wanted)
+}
+
+// The end of a game, with dead heats in store for its last two discoveries. Each rival plans to
+// report one or both of them, from a place that Petrel may share. Three others erupt before those,
+// so the points that settle the dead heats depend on the way that Petrel goes.
+fn neck_and_neck(seed: Int) -> (Game, Courses) {
+  var rng = random.new(seed), eruptions = List<Eruption>()
+  for index, discovery in Discovery.all[rng.below(6)..][..5] {
+    from = if index < 3 { rng.between(27, 30) } else { rng.between(37, 40) }
+    eruptions.push(eruption(discovery, Side.all[rng.below(2)], from, from + rng.between(3, 6)))
+  }
+
+  // On track 3, these probes meet the moon on turns 27 to 29.
+  moon = rng.between(0, 11)
+  var probes = [probe_at(3, moon + rng.between(3, 5), 4); 3]
+  probes[rng.between(1, 2)] = probe_at(3, moon + rng.between(3, 5), 4)
+  var start = coast(Game.new(moon, probes, eruptions), 26), plans = no_plans
+  for team in record.rivals {
+    goals = [eruptions[3..4], eruptions[4..], eruptions[3..]][rng.below(3)]
+    options = Mission { team, eruptions: goals }.search(start, last_turn).first_items(3)
+    if rng.choice(options) is some(flight) { plans[Int(team)] = flight.moves }
+  }
+
+  // In some games the race is already under way, with samples on board.
+  for _ in 0..rng.below(4) {
+    start = fixtures.play(start, [forecast.orders_at(plans, 0)])
+    for edit plan in plans { plan.remove_range(0, min(1, plan.size)) }
+  }
+
+  (start, plans)
+}
+
+test "against rivals, the routes are the best of every legal flight, dead heats and all" {
+  set_time_limit(120s)
+  (start, plans) = neck_and_neck(each(0..100))
+  names = start.eruptions.map(eruption => eruption.discovery)
+  for wanted in [names[3..4], names[4..], names[3..], names[2..4]] {
+    if wanted.any(discovery => start.record.is_credited(discovery)) { continue }
+    best = unbeaten_outcomes(start, plans, wanted)
+    expect offered_outcomes(start, plans, wanted) == best
+
+    // A warning has a route whenever any flight wins, and it's for the least fuel.
+    if wanted is [only] {
+      expect cheapest_win(start, plans, only).map(moves => fuel_for(moves))
+        == best.first_where(outcome => outcome.wins == 1)?.fuel
+    }
+  }
 }
 
 // The cells of each row of the table that `route` prints.
