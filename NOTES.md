@@ -23,6 +23,8 @@
 11. A turn that's taken back leaves no trace: from there, the same moves give the same game as if it
     had never been flown.
 12. An `undo` that's refused changes nothing.
+13. If any legal flight would be first against the rivals' plans, `route` shows a win for the least
+    fuel that any needs, and no warning says that there's none.
 
 ## Other rules that a player would notice
 - The player is one of the three probes, and the other two are computer teams.
@@ -42,7 +44,8 @@
   fly its plan, and then to coast. Skua spends fuel more readily than Fulmar.
 - A rival counts a dead heat as lost: if it expects another probe to collect and to report on the
   same turns as itself, it gives up that race, whoever the tie-break favors.
-- `route` leaves a flight out if another costs no more, wins as many of the races against the rivals'
+- `route` weighs every legal flight, with dead heats settled as in play, within about two seconds.
+  It leaves a flight out if another costs no more, wins as many of the races against the rivals'
   plans, and is as quick. Quicker means an earlier last report or, on the same turn, a smaller total
   of the samples' turns. A row's turns are in the order that the discoveries were named.
 - `advise` weighs every legal flight of up to 24 moves that fits in the game. A flight's points are

@@ -138,16 +138,13 @@ Proved, for every turn of every game:
 - **The rivals.** Advice, warnings and held moves don't affect them. After a line, the game and the
   rivals' plans are just what playing its flown moves one by one would give.
 
-**Known to be wrong:** `route` can miss a flight that wins a dead heat. It may then show only a
-dearer win, or none, and a warning may say "No winning route is left." when there is one. `plans`
-gives the right answer for any moves that you try. [REVIEWS.md](REVIEWS.md) has examples.
-
 Only tested:
 - That `route` finds the cheapest and quickest flights when no rival is in the race, against trying
   every sequence of moves, from the start and from mid-game. That each row's numbers come true when
   it's typed.
-- That `route` shows the cheapest way to win each number of races, but only from the start of games
-  that are cut down to three discoveries or fewer. In a full game it doesn't always, as said above.
+- That `route` shows just the best flights against the rivals' plans, with dead heats settled as in
+  play, and that a warning has the cheapest win if there is one. That's against trying every
+  sequence of moves, in small games that are full of dead heats, and on examples from full deals.
 - That `advise` has the best row for each amount of fuel, against trying every sequence of up to 24
   moves, from the start and from mid-game.
 - That lines and `go` print just what you could work out by typing one move at a time, and reading

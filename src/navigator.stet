@@ -38,7 +38,7 @@ pub data Flight {
 }
 
 // The flight's moves can be flown from this start, and account for its fuel and its track.
-spec fn Flight.came_from(self, start: Probe) -> Bool {
+pub spec fn Flight.came_from(self, start: Probe) -> Bool {
   start.can_finish(@moves)
     and @probe.fuel == start.fuel - fuel_for(@moves)
     and @probe.place.track == start.place.track + orbit.climb_of(@moves)
@@ -51,7 +51,7 @@ pub fn would_score(report: First, competition: [First]) -> Bool {
   })
 }
 
-fn Mission.launch(self, state: Game) -> Flight {
+pub fn Mission.launch(self, state: Game) -> Flight {
   cargo = state.record.cargo(@team)
     .filter(sample => @eruptions.any(eruption => eruption.discovery == sample.discovery))
   Flight {
@@ -197,7 +197,7 @@ fn Mission.has_missed_any(self, flight: Flight) -> Bool {
   @eruptions.any(eruption => eruption.through <= flight.turn and not flight.has(eruption.discovery))
 }
 
-fn Mission.continuations(self, flights: [Flight]) -> List<Flight> {
+pub fn Mission.continuations(self, flights: [Flight]) -> List<Flight> {
   proved require every flight in flights { flight.turn < last_turn }
 
   claim every start: Probe {

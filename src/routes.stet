@@ -6,6 +6,7 @@ import ./navigator { Flight, Mission }
 import ./news
 import ./orbit { Move, fuel_for }
 import ./plume { Discovery, last_turn }
+import ./races
 import ./tables
 
 // The cheapest flight for each set of turns on which all of these discoveries could be collected
@@ -37,7 +38,7 @@ fn choices(state: Game, plans: Courses, wanted: [Discovery]) -> List<Route> {
   // The player is never offered a route that would be refused.
   claim every route in result { state.probe(:petrel).can_finish(route.flight.moves) }
 
-  routes = flights(state, wanted)
+  routes = races.flights(state, plans, wanted)
     .map(flight => Route { flight, wins: count_wins(state, plans, flight.moves, wanted) })
     .sorted_by(route => (fuel_for(route.flight.moves), -route.wins, timing(route.flight)))
 

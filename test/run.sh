@@ -13,7 +13,12 @@ expect_text 'The mission is over.'
 printf '\377\376\000\n' | "$PROGRAM" --seed 1 > out
 expect_text "That isn't a command."
 
-# The widest searches are for a few discoveries that are far apart in time.
+# A route has the most to weigh if the tank is full, and a rival would collect one of its
+# discoveries late in the game. This takes about a second, and the limit allows for a busy machine.
+echo 'route cyanide soda' | timeout 5 "$PROGRAM" --seed 65 > out
+expect_text 'Routes to cyanide and soda'
+
+# Discoveries that are far apart in time can be collected and reported in the most ways.
 echo 'route organics soda cyanide' | "$PROGRAM" --seed 19 > out
 expect_text 'Routes to organics, soda and cyanide'
 
