@@ -99,7 +99,7 @@ fn likely_moves(state: Game) -> List<Move> {
   claim state.probe(:petrel).can_finish(result) and result.size <= last_turn - state.turn
 
   cargo = state.record.cargo(:petrel).map(sample => sample.discovery)
-  if not cargo.is_empty() and routes.flights(state, cargo).first() is some(cheapest) {
+  if not cargo.is_empty() and routes.unopposed(state, cargo).first() is some(cheapest) {
     return cheapest.moves
   }
 

@@ -14,10 +14,6 @@ pub data Mission {
   competition: List<First> = [],
   // Whether to give up on a flight once it has missed any of the eruptions.
   needs_all: Bool = false,
-  // Whether to tell apart flights that collect or report the same discoveries on different turns.
-  // Any of those turns can decide a race, so they matter to a mission that doesn't list its
-  // competition.
-  keeps_every_timing: Bool = false,
 }
 
 pub fn Mission.for_everything(state: Game, team: Team) -> Mission {
@@ -137,12 +133,11 @@ fn Flight.has(self, discovery: Discovery) -> Bool {
 }
 
 // Flights that share this on the same turn have the same prospects, apart from their fuel.
-data Situation { place: Place, cargo: List<Sample>, reported: u64, timings: List<First> }
+data Situation { place: Place, cargo: List<Sample>, reported: u64 }
 
-fn Mission.situation(self, flight: Flight) -> Situation {
-  reported = flight.reports.sum(report => u64(1) << Int(report.sample.discovery))
-  timings: List<First> = if @keeps_every_timing { flight.reports } else { [] }
-  Situation { place: flight.probe.place, cargo: flight.cargo, reported, timings }
+fn Flight.situation(self) -> Situation {
+  reported = @reports.sum(report => u64(1) << Int(report.sample.discovery))
+  Situation { place: @probe.place, cargo: @cargo, reported }
 }
 
 // The total of the turns on which the reported samples were collected.
@@ -152,12 +147,12 @@ pub fn Flight.sampled(self) -> Int { @reports.sum(report => Int(report.sample.tu
 fn Flight.merit(self) -> (Int, Int) { (@probe.fuel, -@sampled()) }
 
 // Keeps only the best flight in each situation, which is what makes the search small.
-fn Mission.best_of(self, take flights: List<Flight>) -> List<Flight> {
+fn best_of(take flights: List<Flight>) -> List<Flight> {
   claim every flight in result { (old flights).has(flight) }
 
   var best = Map<Situation, Int>()
   for index, flight in flights {
-    edit held = best.get_or_insert(@situation(flight), index)
+    edit held = best.get_or_insert(flight.situation(), index)
     if flight.merit() > flights[held].merit() { held = index }
   }
 
@@ -182,7 +177,7 @@ pub fn Mission.search(self, state: Game, turns: Size) -> List<Flight> {
     invariant every flight in frontier { flight.turn == state.turn + done }
     invariant every flight in frontier { flight == @flown(state, flight.moves) }
 
-    frontier = @best_of(@continuations(frontier))
+    frontier = best_of(@continuations(frontier))
     found.append(frontier.filter(flight => flight.reports.last()?.reported == flight.turn))
   }
 

@@ -9,16 +9,16 @@ import ./plume { Discovery, last_turn }
 import ./races
 import ./tables
 
-// The cheapest flight for each set of turns on which all of these discoveries could be collected
-// and reported. They're in order of fuel, and then of speed.
-pub fn flights(state: Game, wanted: [Discovery]) -> List<Flight> {
+// Ways to collect and report all of these discoveries if there were no rivals, in order of fuel and
+// then of speed.
+pub fn unopposed(state: Game, wanted: [Discovery]) -> List<Flight> {
   proved require every discovery in wanted { not state.record.is_credited(discovery) }
 
   claim every flight in result { state.probe(:petrel).can_finish(flight.moves) }
   claim every flight in result { flight.moves.size <= last_turn - state.turn }
 
   eruptions = state.eruptions.filter(eruption => wanted.has(eruption.discovery))
-  mission = Mission { team: :petrel, eruptions, needs_all: true, keeps_every_timing: true }
+  mission = Mission { team: :petrel, eruptions, needs_all: true }
   mission.search(state, last_turn)
     .filter(flight => mission.is_accomplished(flight))
     .sorted_by(flight => (fuel_for(flight.moves), timing(flight)))

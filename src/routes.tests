@@ -195,7 +195,7 @@ test "no way to a discovery is cheaper, quicker or sampled sooner than the route
 test "the same goes in mid-game, with one sample on board and another to collect" {
   dealt = solo(each(0..4), each(1, 6))
   (held, next) = (dealt.eruptions[0].discovery, dealt.eruptions[1].discovery)
-  route = flights(dealt, [held])[0]
+  route = unopposed(dealt, [held])[0]
   moves = route.moves[..route.reports[0].sample.turn]
   start = fixtures.play(dealt, moves.map(move => [move, :wait, :wait]))
   expect start.record.has_sample(:petrel, held) and not start.record.is_credited(held)
