@@ -1,14 +1,11 @@
 # Notes
 
 ## Open questions
-- Should `undo` be able to give back fuel, or take back a credit? Its ticket takes back "the last
-  turn that was flown", but doesn't name rules 1 and 2, and none of its cases takes back a burn or a
-  first. So those rules stand, and `undo` refuses such a turn. That includes a mistyped `up`.
-- If not, should it at least give back a rival's fuel? Rule 1 speaks only of mine, but SPEC.md's
-  "Fuel never rises" has no such limit, so a rival's burn also makes its turn final.
+None.
 
 ## Rules that must always hold
-1. My fuel never rises, and never falls below zero. A change of orbit costs one, and coasting is free.
+1. No probe's fuel ever rises, even by `undo`, or falls below zero. A change of orbit costs one, and
+   coasting is free.
 2. Each discovery is credited once, and a credit is never taken back.
 3. The credit goes to the first probe that collects the discovery and then reaches the window.
    Several probes may hold samples of it, and a later sampler may win by reporting first.
@@ -18,11 +15,12 @@
 7. A team's points are just those of its own firsts.
 8. Advice is true: `plans`, given a row's moves, shows exactly its firsts and points by its turn,
    and I have the fuel.
-9. No warning that's due is missed, and no move is flown after one until I ask.
+9. A line never gives the same warning twice, and never misses one that it hasn't yet given. No move
+   is flown after a warning until I ask.
 10. Advice, warnings and held moves never affect the rivals: the same moves give the same game.
 11. A turn that's taken back leaves no trace: from there, the same moves give the same game as if it
     had never been flown.
-12. An `undo` that's refused changes nothing.
+12. A lone `u`, or an `undo` that's refused, changes nothing.
 13. If any legal flight would be first against the rivals' plans, `route` shows a win for the least
     fuel that any needs, and no warning says that there's none.
 
@@ -39,6 +37,8 @@
 - The seed deals the starting places and the eruptions, which everyone can see from the start.
 - Only moves take turns. A line of moves is refused whole if any of them can't be made, and is
   otherwise flown until a warning stops it or the game ends. An empty line shows the board.
+- A line whose only word is `u` or `U` says "Type up to climb, or undo to take back a turn." In a
+  longer line, `u` is `up`.
 - The rivals can't see the moves that the player has typed ahead. They expect the cheapest report of
   what's on board and nothing after it, or a coast if nothing is on board. Each expects the other to
   fly its plan, and then to coast. Skua spends fuel more readily than Fulmar.
@@ -61,18 +61,24 @@
   that turn and credits it to a rival after it. There's a warning if Petrel was to report it by the
   line's last move, or now has its sample on board. Other slips are silent.
 - Warnings follow the turn's news, in the order that `plans` now lists those firsts. Each gives the
-  top row marked "first" that `route` has for that discovery alone, or says that there's none.
+  top row marked "first" that `route` has for that discovery alone, or else says "No route wins if
+  the rivals keep to their plans."
 - A warning stops the line after that turn, and the rest is held, even any moves that would come
-  after the game's end. `go` flies them as if they had been typed, and nothing else uses them. Any
-  other line that's flown discards them, and so does taking back a turn. A refused line or `undo`, a
-  mistake or a command that takes no turn keeps them. They're printed as they could be typed, so 95
-  waits are `wait 48 wait 47`.
+  after the game's end. `go` flies them as the same line, and nothing else uses them. Any other line
+  that's flown discards them, and so does taking back a turn. A refused line or `undo`, a mistake or
+  a command that takes no turn keeps them. They're printed as they could be typed, so 95 waits are
+  `wait 48 wait 47`.
+- A line doesn't print or stop for a warning that it has given, however many `go`s later. A repeat
+  has the same rival, discovery and report turn, whatever its route or the rival's sample. What a
+  line has given is kept and discarded with its held moves, so any other line starts afresh, even
+  `follow` or the same moves retyped.
 - `undo` takes back the last turn that was flown, however long its line was, and then shows the
   board, with no news and no warning. Typed again, it takes back the turn before. It has no short
   form, takes nothing after it, and has no redo.
 - A turn is final if any probe spent fuel on it or any discovery was credited (rules 1 and 2), and
-  so are all the turns before it. There, as at the start, `undo` says only "No turn can be taken
-  back."
+  so are all the turns before it. There `undo` says "No turn can be taken back.", and then names each
+  probe that spent fuel on that turn or, if none did, each that scored, in the order Petrel, Skua,
+  Fulmar: "Turn 1 is final: Petrel and Skua spent fuel." At the start there's no second line.
 - Every change of a rival's orbit is announced. Its empty-handed passes of the plume and the window
   are left out of both the news and the forecasts.
 - The end of the input is the same as `quit`.
