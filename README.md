@@ -75,6 +75,9 @@ after turn 2:
       Winning route, for 3 fuel: wait 3 down wait up up
     Stopped. Type go to fly the rest: wait 7 up
 
+If there's no such route, it says "No route wins if the rivals keep to their plans." They may not
+keep to them, so the race isn't always lost.
+
 `go` flies the held moves, and may stop again. Flying any other line, such as the winning route,
 discards them, and so does taking back a turn. A mistake, a refused line or a command that takes no
 turn keeps them, but only `go` uses them: a bare `forecast` or `plans` still has you coast.

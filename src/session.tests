@@ -309,15 +309,14 @@ test "a warning follows the turn's news, and comes before the board" {
   expect told.join("\n").ends_with("""
       Turn 7: Petrel crosses the outer plume and collects ammonia.
     Warning: Skua now plans to report ammonia on turn 11.
-      No winning route is left.
+      No route wins if the rivals keep to their plans.
     {session.respond("board").join("\n")}
     """)
 }
 
 fn alerts(lines: [Text]) -> List<Text> {
-  lines.filter(line => {
-    line.starts_with("Warning") or line.contains("inning route") or line.starts_with("Stopped")
-  })
+  starts = ["Warning", "  Winning route", "  No route wins", "Stopped"]
+  lines.filter(line => starts.any(start => line.starts_with(start)))
 }
 
 // Types the first line of a new game.
@@ -333,7 +332,7 @@ test "a warning stops the line, and go flies the rest" {
   expect told[5..]
     == [
       "Warning: Skua now plans to report ammonia on turn 11.",
-      "  No winning route is left.",
+      "  No route wins if the rivals keep to their plans.",
       "Stopped. Type go to fly the rest: wait 6",
     ] + session.respond("board")
   expect session.contest.state.turn == 7
@@ -449,6 +448,20 @@ test "a warning gives a route that wins only by a dead heat" {
   expect rows.map(row => "{row[0]} {row[3]}") == ["1 beaten", "3 beaten", "5 first"]
 }
 
+test "with no winning route, a warning says only what's known, since a rival may yet give way" {
+  (stopped, told) = opening(317, "follow 6")
+  expect alerts(told)[..2] == [
+    "Warning: Fulmar now plans to report phosphate on turn 13.",
+    "  No route wins if the rivals keep to their plans.",
+  ]
+
+  var session = stopped
+  while not session.held.is_empty() { _ = session.respond("go") }
+  expect session.contest.state.record.firsts.any(
+    first => first.sample.team == :petrel and first.sample.discovery == :phosphate
+  )
+}
+
 test "following a row is the same as typing its moves, even with others held" {
   set_time_limit(120s)
   start = opening(each(4, 7), each("board", "down wait 5 up wait 6")).0
@@ -487,7 +500,8 @@ fn Session.planned(edit self, moves: [Move]) -> List<Planned> {
 
 fn Session.winning_route(edit self, name: Str) -> Text {
   rows = @respond("route {name}")
-  row = rows.first_where(row => row.contains(" first ")) else return "  No winning route is left."
+  row = rows.first_where(row => row.contains(" first "))
+    else return "  No route wins if the rivals keep to their plans."
   words = row.words().list()
   "  Winning route, for {words[0]} fuel: {words[4..].join(" ")}"
 }

@@ -78,7 +78,7 @@ pub fn lines(contest: Contest, threat: First) -> List<Text> {
 
   remedy = match routes.cheapest_win(contest.state, contest.plans, threat.sample.discovery) {
     some(moves) => "  Winning route, for {fuel_for(moves)} fuel: {command.spell(moves)}"
-    none => "  No winning route is left."
+    none => "  No route wins if the rivals keep to their plans."
   }
 
   [headline(threat), remedy]

@@ -28,7 +28,13 @@ test "a warning names the rival and its turn, and the cheapest route that still 
 
 test "a sample on board is warned of, even if the line ends before its report" {
   expect first_warnings(7, each("down wait 5 up wait 6", "down wait 5 up"))
-    == (7, ["Warning: Skua now plans to report ammonia on turn 11.", "  No winning route is left."])
+    == (
+      7,
+      [
+        "Warning: Skua now plans to report ammonia on turn 11.",
+        "  No route wins if the rivals keep to their plans.",
+      ],
+    )
 }
 
 test "each first that slips on a turn has its own warning" {
