@@ -47,8 +47,9 @@ With seed 7, `route ammonia` shows what fuel can buy:
          4        7      11  first  down wait 5 up wait down wait up
          6        5      10  first  down wait down up up down wait 3 up
 
-The rivals plan 24 turns ahead and think again after every turn. Once they see a sample on board
-your probe, they may burn fuel to beat it, so mission control keeps watch for you.
+The rivals plan 24 turns ahead and think again after every turn. They can swap back and forth
+between plans, and may start on one that the other has already answered. Once they see a sample on
+board your probe, they may burn fuel to beat it, so mission control keeps watch for you.
 
 ### Advice
 
@@ -78,9 +79,12 @@ after turn 2:
 If there's no such route, it says "No route wins if the rivals keep to their plans." They may not
 keep to them, so the race isn't always lost.
 
-`go` flies the held moves, and may stop again. Flying any other line, such as the winning route,
-discards them, and so does taking back a turn. A mistake, a refused line or a command that takes no
-turn keeps them, but only `go` uses them: a bare `forecast` or `plans` still has you coast.
+`go` flies the held moves, and may stop again for a new warning. But that line won't repeat a warning
+that it has given, with the same rival, discovery and report turn, however many `go`s later.
+
+Flying any other line, such as the winning route or a `follow`, discards the held moves and starts
+afresh, and so does taking back a turn. A mistake, a refused line or a command that takes no turn
+keeps them, but only `go` uses them: a bare `forecast` or `plans` still has you coast.
 
 ### Taking back a turn
 

@@ -11,7 +11,7 @@ import ./plume { discovery_count, last_turn }
 import ./record { Team }
 import ./routes
 import ./tables
-import ./warnings
+import ./warnings { Warning }
 
 // How many discoveries are listed under the board.
 const upcoming_count = 4
@@ -26,10 +26,12 @@ const rules = """
   Inner tracks run faster, so to catch the moon, drop down and wait. A change of
   track costs 1 fuel, and there's no more to be had. The most points win.
 
-  Rivals change their plans. If that would cost you a sample on board, or a
-  first that your line was to report, you get a warning and any route that still
-  wins. The line stops, and its other moves are held until you type go, or fly
-  another line in their place.
+  Rivals change their plans. They can swap back and forth between plans, and may
+  start on one that the other has already answered. If a change would cost you a
+  sample on board, or a first that your line was to report, you get a warning
+  and any route that wins if they keep to their plans. The line stops, and its
+  other moves are held until you type go, or fly another line in their place.
+  After go, that line doesn't repeat a warning that it has given.
 
   If you miscount, undo steps back one turn at a time. Fuel and firsts are
   final, so it can't take back a turn on which any probe spent fuel or scored.
@@ -55,8 +57,9 @@ const commands = """
 
 pub type Session {
   contest: Contest,
-  past: List<Contest> = [],  // the contest just before each turn so far, oldest first
-  held: List<Move> = [],     // the rest of the last line that was flown, if a warning stopped it
+  past: List<Contest> = [],    // the contest just before each turn so far, oldest first
+  held: List<Move> = [],       // the rest of the last line that was flown, if a warning stopped it
+  warned: List<Warning> = [],  // the warnings that the held moves' line has given
   has_quit: Bool = false,
 }
   // Each step into the past goes back by one turn.
@@ -65,6 +68,8 @@ pub type Session {
   }
   // Held moves can always be flown.
   claim @contest.state.probe(:petrel).can_finish(@held)
+  // A line's warnings are forgotten once none of its moves is held.
+  claim if @held.is_empty() { @warned.is_empty() }
   // Nothing that the player types can refill a tank or take back a credit.
   claim every method { @contest.state.comes_after(old @contest.state) }
 
@@ -91,7 +96,7 @@ pub fn Session.respond(edit self, line: Str) -> List<Text> {
   request = command.parse(line) catch mistake { return [correction(mistake)] }
   match request {
     :fly(moves) => @fly(moves)
-    :go => if @held.is_empty() { ["No moves are waiting."] } else { @fly(@held) }
+    :go => if @held.is_empty() { ["No moves are waiting."] } else { @fly(@held, @warned) }
     :undo => @undo()
     :follow(fuel) => @follow(fuel)
     :forecast(moves) => @forecast(moves)
@@ -112,8 +117,9 @@ pub fn Session.quit(edit self) -> List<Text> {
   ["", "You leave after turn {@contest.state.turn} of {last_turn}."] + results(@contest.state)
 }
 
-// Makes the moves until a warning or the end of the game. If any is illegal, it makes none.
-fn Session.fly(edit self, moves: [Move]) -> List<Text> {
+// Makes the moves until a warning or the end of the game. If any is illegal, it makes none. If
+// they're the rest of a line, `given` has the warnings that it gave before.
+fn Session.fly(edit self, moves: [Move], given: [Warning] = []) -> List<Text> {
   proved require not @contest.state.is_over()
 
   spec start = old @contest
@@ -124,11 +130,11 @@ fn Session.fly(edit self, moves: [Move]) -> List<Text> {
       // The rivals do just what they would if the moves were played with no mission control.
       and start.after_all(moves[..played]) == @contest
       // No move is flown after a warning.
-      and (every at in 0..played - 1 { not calls_for_warning(start, moves, at) })
+      and (every at in 0..played - 1 { not calls_for_warning(start, moves, given, at) })
       // Only a warning or the end of the game stops a line, and a warning holds all that's left.
       and (played == moves.size
         or (played > 0
-          and (@contest.state.is_over() or calls_for_warning(start, moves, played - 1))))
+          and (@contest.state.is_over() or calls_for_warning(start, moves, given, played - 1))))
       and (@contest.state.is_over() or @held == moves[played..])
   } else {
     self == old self
@@ -139,7 +145,12 @@ fn Session.fly(edit self, moves: [Move]) -> List<Text> {
     at = @contest.state.turn - start.state.turn - 1
     at < moves.size
       and start.after_all(moves[..at]) is some(before)
-      and warnings.are_all_told(before, @contest, moves[at..], result)
+      and warnings.are_all_told(before, @contest, moves[at..], given, result)
+      // Held moves keep all that their line has given, and nothing from any other line.
+      and (@held.is_empty() or every warning: Warning {
+        @warned.has(warning)
+          == (given.has(warning) or warnings.is_due(before, @contest, moves[at..], given, warning))
+      })
   }
 
   // Each turn that's flown is remembered by itself, however long the line is.
@@ -150,6 +161,7 @@ fn Session.fly(edit self, moves: [Move]) -> List<Text> {
   if @refusal(moves) is some(reason) { return [objection(reason)] }
 
   @held = []
+  @warned = []
   var lines = List<Text>()
   for at in 0..moves.size {
     // The moves that are left can still be made, and the others have been.
@@ -157,16 +169,17 @@ fn Session.fly(edit self, moves: [Move]) -> List<Text> {
     invariant @contest.state.turn == start.state.turn + at
     invariant start.state.probe(:petrel).after_all(moves[..at]) == @contest.state.probe(:petrel)
     invariant start.after_all(moves[..at]) == @contest
-    invariant every done in 0..at { not calls_for_warning(start, moves, done) }
+    invariant every done in 0..at { not calls_for_warning(start, moves, given, done) }
     invariant @past.starts_with(old @past) and @past.size == (old @past).size + at
     invariant are_stages(@past[(old @past).size..], start, moves)
 
     proof orbit.rest_can_be_finished(@contest.state.probe(:petrel), moves[at..])
     @past.push(@contest)
-    is_warned = fly_turn(edit @contest, moves[at..], edit lines)
+    fresh = fly_turn(edit @contest, moves[at..], given, edit lines)
     if @contest.state.is_over() { return lines + ending(@contest.state) }
-    if is_warned {
+    if not fresh.is_empty() {
       @held = moves[at + 1..]
+      if not @held.is_empty() { @warned = given + fresh }
       break
     }
   }
@@ -179,8 +192,13 @@ fn Session.fly(edit self, moves: [Move]) -> List<Text> {
 }
 
 // Makes the first of the moves that are left, and adds the turn's news and then its warnings.
-// Returns whether there were any warnings.
-fn fly_turn(edit contest: Contest, left: [Move], edit lines: List<Text>) -> Bool {
+// Returns those warnings.
+fn fly_turn(
+  edit contest: Contest,
+  left: [Move],
+  given: [Warning],
+  edit lines: List<Text>,
+) -> List<Warning> {
   proved require not contest.state.is_over()
   proved require left.size > 0 and contest.state.probe(:petrel).can_finish(left)
 
@@ -188,8 +206,12 @@ fn fly_turn(edit contest: Contest, left: [Move], edit lines: List<Text>) -> Bool
   claim contest.state.turn == (old contest).state.turn + 1
   claim contest.state.probe(:petrel) == (old contest).state.probe(:petrel).after(left[0])
   claim contest.state.comes_after((old contest).state)
-  claim result == warnings.is_any_due(old contest, contest, left)
-  claim warnings.are_all_told(old contest, contest, left, lines)
+  claim every warning: Warning {
+    result.has(warning) == warnings.is_due(old contest, contest, left, given, warning)
+  }
+
+  claim result.is_empty() != warnings.is_any_due(old contest, contest, left, given)
+  claim warnings.are_all_told(old contest, contest, left, given, lines)
 
   proof orbit.rest_can_be_finished(contest.state.probe(:petrel), left)
   before = copy contest
@@ -197,22 +219,22 @@ fn fly_turn(edit contest: Contest, left: [Move], edit lines: List<Text>) -> Bool
   lines.append(news.rival_burns(before.state, contest.state))
   lines.append(news.lines(contest.state))
 
-  threats = warnings.due(before, contest, left)
-  for done, threat in threats {
-    invariant every told in threats[..done] { lines.has(warnings.headline(told)) }
+  fresh = warnings.due(before, contest, left, given)
+  for done, warning in fresh {
+    invariant every told in fresh[..done] { lines.has(warnings.headline(told)) }
 
-    lines.append(warnings.lines(contest, threat))
+    lines.append(warnings.lines(contest, warning))
   }
 
-  not threats.is_empty()
+  fresh
 }
 
 // Whether a warning is due after this move of a line that's flown from `start`.
-spec fn calls_for_warning(start: Contest, moves: [Move], at: Int) -> Bool {
+spec fn calls_for_warning(start: Contest, moves: [Move], given: [Warning], at: Int) -> Bool {
   0 <= at < moves.size
     and start.after_all(moves[..at]) is some(before)
     and start.after_all(moves[..at + 1]) is some(after)
-    and warnings.is_any_due(before, after, moves[at..])
+    and warnings.is_any_due(before, after, moves[at..], given)
 }
 
 // These are the contests just before each of the first moves of a line that's flown from `start`.
@@ -241,6 +263,7 @@ fn Session.undo(edit self) -> List<Text> {
     @contest = before
     @past.truncate(@past.size - 1)
     @held = []
+    @warned = []
     return ["Turn {turn} is taken back."] + overview(@contest.state)
   }
 
@@ -261,7 +284,7 @@ pub fn undo_leaves_no_trace(start: Session, move: Move) -> Bool {
   if flown.contest.state.has_burn_or_credit_since(start.contest.state) {
     session == flown
   } else {
-    session == Session { ..start, held: [] }
+    session == Session { ..start, held: [], warned: [] }
   }
 }
 

@@ -448,6 +448,64 @@ test "a warning gives a route that wins only by a dead heat" {
   expect rows.map(row => "{row[0]} {row[3]}") == ["1 beaten", "3 beaten", "5 first"]
 }
 
+const ammonia_warning = "Warning: Skua now plans to report ammonia on turn 20."
+
+fn headlines(lines: [Text]) -> List<Text> { lines.filter(line => line.starts_with("Warning")) }
+
+test "after go, a line doesn't repeat a warning, even after a look or a refusal" {
+  (stopped, told) = opening(276, "follow 2")
+  expect headlines(told) == [ammonia_warning] and stopped.contest.state.turn == 1
+
+  var session = stopped
+  for line in ["plans", "undo", "up up up", "follow 9"] { _ = session.respond(line) }
+  resumed = session.respond("go")
+  expect alerts(resumed).is_empty() and told_firsts(resumed, :petrel).has((21, "phosphate", 6))
+}
+
+test "retyping the held moves starts afresh" {
+  var session = opening(276, "follow 2").0
+  expect command.spell(session.held) == "wait 6 down wait 12 up"
+  expect headlines(session.respond("wait 6 down wait 12 up")) == [ammonia_warning]
+  expect session.contest.state.turn == 5
+  expect alerts(session.respond("go")).is_empty() and session.contest.state.turn == 21
+}
+
+test "a line remembers its warnings however many times it stops, and still gives new ones" {
+  (stopped, told) = opening(317, "follow 6")
+  var session = stopped, stops: List<(Int, List<Text>)> = [(1, headlines(told))]
+  expect session.contest.state.turn == 1
+  while not session.held.is_empty() {
+    resumed = session.respond("go")
+    stops.push((session.contest.state.turn, headlines(resumed)))
+  }
+
+  expect stops == [
+    (1, ["Warning: Fulmar now plans to report phosphate on turn 13."]),
+    (
+      2,
+      [
+        "Warning: Fulmar now plans to report organics on turn 14.",
+        "Warning: Fulmar now plans to report salt on turn 21.",
+        "Warning: Fulmar now plans to report silica on turn 21.",
+      ],
+    ),
+    (9, ["Warning: Skua now plans to report organics on turn 20."]),
+    (21, []),
+  ]
+  expect session.contest.state.record.points(:petrel) == 16
+}
+
+test "a turn with a repeat and a new warning prints only the new one" {
+  repeat = "Warning: Skua now plans to report argon on turn 18."
+  fresh = "Warning: Fulmar now plans to report organics on turn 18."
+  (stopped, told) = opening(20, "follow 4")
+  expect told.has(repeat)
+
+  var resumed = copy stopped, retyped = copy stopped
+  expect headlines(retyped.respond(command.spell(stopped.held))) == [repeat, fresh]
+  expect headlines(resumed.respond("go")) == [fresh]
+}
+
 test "with no winning route, a warning says only what's known, since a rival may yet give way" {
   (stopped, told) = opening(317, "follow 6")
   expect alerts(told)[..2] == [
@@ -508,7 +566,12 @@ fn Session.winning_route(edit self, name: Str) -> Text {
 
 // What a player could work out by typing the line one move at a time, and reading `plans`, the
 // board and `route` in between. Returns what the whole line should print, and the moves left over.
-fn Session.fly_by_hand(edit self, moves: [Move]) -> (List<Text>, List<Move>) {
+// `noticed` has each slip that the player has seen during this line, including any repeats.
+fn Session.fly_by_hand(
+  edit self,
+  moves: [Move],
+  edit noticed: List<Text>,
+) -> (List<Text>, List<Move>) {
   last = @contest.state.turn + moves.size
   var told = List<Text>()
   for at, move in moves {
@@ -524,9 +587,13 @@ fn Session.fly_by_hand(edit self, moves: [Move]) -> (List<Text>, List<Move>) {
       was = before.first_where(was => was.name == now.name) else continue
       is_on_board = board.any(line => line.contains("Petrel (you)") and line.contains(now.name))
       if was.team == "Petrel" and now.team != "Petrel" and (was.turn <= last or is_on_board) {
-        told.push("Warning: {now.team} now plans to report {now.name} on turn {now.turn}.")
-        told.push(@winning_route(now.name))
-        is_warned = true
+        warning = "Warning: {now.team} now plans to report {now.name} on turn {now.turn}."
+        if not noticed.has(warning) {
+          told.append([warning, @winning_route(now.name)])
+          is_warned = true
+        }
+
+        noticed.push(warning)
       }
     }
 
@@ -540,8 +607,8 @@ fn Session.fly_by_hand(edit self, moves: [Move]) -> (List<Text>, List<Move>) {
 
 test "in whole games, lines and go print just what flying them by hand would show" {
   set_time_limit(120s)
-  var session = Session.new(Game.from_seed(each(4, 7, 15, 19, 32))), warned = 0
-  var by_hand = copy session, left = List<Move>()
+  var session = Session.new(Game.from_seed(each(4, 7, 15, 19, 32, 276, 317))), warned = 0
+  var by_hand = copy session, left = List<Move>(), noticed = List<Text>()
   while not session.is_finished() {
     var moves = left, line = "go"
     if moves.is_empty() {
@@ -555,9 +622,10 @@ test "in whole games, lines and go print just what flying them by hand would sho
 
       if moves.is_empty() { moves = List.filled(5, Move.wait) }
       line = command.spell(moves)
+      noticed.clear()
     }
 
-    (expected, rest) = by_hand.fly_by_hand(moves)
+    (expected, rest) = by_hand.fly_by_hand(moves, edit noticed)
     expect session.respond(line) == expected
     expect session.contest == by_hand.contest and session.held == rest
     warned += expected.count(told => told.starts_with("Warning"))

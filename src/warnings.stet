@@ -3,16 +3,80 @@ import ./command
 import ./contest { Contest }
 import ./forecast
 import ./orbit { Move, fuel_for }
-import ./record { First }
+import ./plume { Discovery, Turn }
+import ./record { First, Team }
 import ./routes
 
-// The rivals' firsts to warn of, in the order that `plans` would now tell them. `line` is what was
-// left to fly before the turn, and its first move took the contest from `before` to `after`.
-pub fn due(before: Contest, after: Contest, line: [Move]) -> List<First> {
+// A rival plans to report a discovery on this turn. When it would collect the sample is left out,
+// since a change in that alone doesn't make a new warning.
+pub data Warning { rival: Team, discovery: Discovery, turn: Turn }
+
+fn Warning.about(first: First) -> Warning {
+  Warning { rival: first.sample.team, discovery: first.sample.discovery, turn: first.reported }
+}
+
+// The warnings to give after a turn, in the order that `plans` would now tell their firsts. `line`
+// is what was left to fly before the turn, and its first move took the contest from `before` to
+// `after`. `given` has the warnings that the line gave on earlier turns.
+pub fn due(before: Contest, after: Contest, line: [Move], given: [Warning]) -> List<Warning> {
   proved require line.size > 0 and before.state.probe(:petrel).can_finish(line)
   proved require after.state.probe(:petrel).can_finish(line[1..])
 
-  claim every first: First { result.has(first) == is_due(before, after, line, first) }
+  claim every warning: Warning {
+    result.has(warning) == is_due(before, after, line, given, warning)
+  }
+
+  // The line is never stopped by a warning that it has given.
+  claim every warning in result { not given.has(warning) }
+
+  threats(before, after, line)
+    .map(first => Warning.about(first))
+    .filter(warning => not given.has(warning))
+}
+
+pub spec fn is_any_due(before: Contest, after: Contest, line: [Move], given: [Warning]) -> Bool {
+  opaque
+
+  any warning: Warning { is_due(before, after, line, given, warning) }
+}
+
+// These lines have every warning that's due.
+pub spec fn are_all_told(
+  before: Contest,
+  after: Contest,
+  line: [Move],
+  given: [Warning],
+  told: [Text],
+) -> Bool {
+  every warning: Warning {
+    if is_due(before, after, line, given, warning) { told.has(headline(warning)) }
+  }
+}
+
+// The line hasn't yet given this warning, and it names a threat's rival, discovery and report turn.
+pub spec fn is_due(
+  before: Contest,
+  after: Contest,
+  line: [Move],
+  given: [Warning],
+  warning: Warning,
+) -> Bool {
+  opaque
+
+  not given.has(warning) and any first: First {
+    is_threat(before, after, line, first)
+      and first.sample.team == warning.rival
+      and first.sample.discovery == warning.discovery
+      and first.reported == warning.turn
+  }
+}
+
+// The rivals' firsts that are worth a warning, whether or not the line has given it.
+fn threats(before: Contest, after: Contest, line: [Move]) -> List<First> {
+  proved require line.size > 0 and before.state.probe(:petrel).can_finish(line)
+  proved require after.state.probe(:petrel).can_finish(line[1..])
+
+  claim every first: First { result.has(first) == is_threat(before, after, line, first) }
 
   hoped = expected_firsts(before, line).filter(first => first.sample.team == :petrel)
   at_stake = hoped.filter(first => {
@@ -20,9 +84,9 @@ pub fn due(before: Contest, after: Contest, line: [Move]) -> List<First> {
       or after.state.record.has_sample(:petrel, first.sample.discovery)
   })
 
-  // This step keeps the proof quick: whatever is due a warning was at stake.
+  // This step keeps the proof quick: every threat is to something that was at stake.
   prove every first: First {
-    if is_due(before, after, line, first) {
+    if is_threat(before, after, line, first) {
       any lost in at_stake { lost.sample.discovery == first.sample.discovery }
     }
   }
@@ -33,22 +97,9 @@ pub fn due(before: Contest, after: Contest, line: [Move]) -> List<First> {
   })
 }
 
-pub spec fn is_any_due(before: Contest, after: Contest, line: [Move]) -> Bool {
-  opaque
-
-  any first: First { is_due(before, after, line, first) }
-}
-
-// These lines have a warning for every first that's due one.
-pub spec fn are_all_told(before: Contest, after: Contest, line: [Move], told: [Text]) -> Bool {
-  every first: First {
-    if is_due(before, after, line, first) { told.has(headline(first)) }
-  }
-}
-
 // A rival is now to have this first, which was to be Petrel's before the turn. Either Petrel was to
 // report it by the line's last move, or it has the sample on board.
-pub spec fn is_due(before: Contest, after: Contest, line: [Move], first: First) -> Bool {
+spec fn is_threat(before: Contest, after: Contest, line: [Move], first: First) -> Bool {
   opaque
 
   line.size > 0
@@ -71,20 +122,20 @@ fn expected_firsts(contest: Contest, moves: [Move]) -> List<First> {
 }
 
 // Tells of a rival's planned first, and how it could still be beaten.
-pub fn lines(contest: Contest, threat: First) -> List<Text> {
-  proved require not contest.state.record.is_credited(threat.sample.discovery)
+pub fn lines(contest: Contest, warning: Warning) -> List<Text> {
+  proved require not contest.state.record.is_credited(warning.discovery)
 
-  claim result.has(headline(threat))
+  claim result.has(headline(warning))
 
-  remedy = match routes.cheapest_win(contest.state, contest.plans, threat.sample.discovery) {
+  remedy = match routes.cheapest_win(contest.state, contest.plans, warning.discovery) {
     some(moves) => "  Winning route, for {fuel_for(moves)} fuel: {command.spell(moves)}"
     none => "  No route wins if the rivals keep to their plans."
   }
 
-  [headline(threat), remedy]
+  [headline(warning), remedy]
 }
 
-pub fn headline(threat: First) -> Text {
-  (rival, discovery) = (threat.sample.team, threat.sample.discovery)
-  "Warning: {rival.title} now plans to report {discovery.name} on turn {threat.reported}."
+pub fn headline(warning: Warning) -> Text {
+  (rival, discovery) = (warning.rival, warning.discovery)
+  "Warning: {rival.title} now plans to report {discovery.name} on turn {warning.turn}."
 }

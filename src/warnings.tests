@@ -8,7 +8,7 @@ fn first_warnings(seed: Int, typed: Str) -> (Int, List<Text>)? {
   for at, move in moves {
     before = copy contest
     contest.play(move)
-    told = due(before, contest, moves[at..]).flat_map(threat => lines(contest, threat))
+    told = due(before, contest, moves[at..], []).flat_map(warning => lines(contest, warning))
     if not told.is_empty() { return (contest.state.turn, told) }
   }
 
