@@ -96,6 +96,9 @@ The moon, the probes, the samples and the rivals' plans are all as they were jus
 and any held moves are discarded. Type `undo` again to go back further. There's no short form and no
 redo, and the turn that ends the game also ends the program.
 
+A line that's just `u` could mean either `up` or `undo`, so it changes nothing, and says "Type up to
+climb, or undo to take back a turn." In a longer line, such as `u w`, it's `up`.
+
 Fuel never rises and a credit is never taken back, so **`undo` stops at a turn on which any probe
 spent fuel or scored.** There, as at the start, it says "No turn can be taken back." and changes
 nothing, so held moves stay held.

@@ -18,7 +18,7 @@ pub type Command =
   | help
   | quit
 
-pub type Mistake = unknown_word | bad_wait | bad_discovery | bad_row
+pub type Mistake = unknown_word | bad_wait | bad_discovery | bad_row | lone_u
 
 // A blank line shows the board again, so that a stray Enter never costs a turn.
 pub fn parse(line: Str) -> Command {
@@ -28,6 +28,7 @@ pub fn parse(line: Str) -> Command {
     [] | ["board" | "b"] => :board
     ["go" | "g"] => :go
     ["undo"] => :undo
+    ["u"] => fail Mistake.lone_u  // It may be meant as undo, and a climb can't be taken back.
     ["follow", fuel] => :follow(fuel.to_int() else fail Mistake.bad_row)
     ["follow", ..] => fail Mistake.bad_row
     ["forecast" | "f", ..] => :forecast(parse_moves(words[1..]))

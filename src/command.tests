@@ -51,8 +51,15 @@ test "follow takes one number" {
 
 test "undo stands alone, and has no short form" {
   expect parse(" Undo ") == :undo
-  expect parse("u") == :fly([:up])
   expect parse(each("undo 2", "undo undo", "undo up", "wait undo")) fails :unknown_word
+}
+
+test "u is up only in a longer line, and d is always down" {
+  expect parse(each("u", "U", " u\t")) fails :lone_u
+  expect parse("u w") == :fly([:up, :wait])
+  expect parse("f u") == :forecast([:up])
+  expect parse("up") == :fly([:up])
+  expect parse("d") == :fly([:down])
 }
 
 test "moves that are spelled out read back the same" (first: Move, rest: List<Move>) {

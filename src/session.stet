@@ -38,7 +38,8 @@ const rules = """
   """
 
 const commands = """
-  down, up          change track, for 1 fuel and one turn (d, u)
+  down, up          change track, for 1 fuel and one turn (d, u). A lone u is
+                    refused, in case you meant undo
   wait [N]          coast for one turn, or N (w). Moves chain: down wait 3 up
   go                fly the moves that a warning held back (g)
   undo              take back the last turn, and discard any held moves
@@ -343,6 +344,7 @@ fn correction(mistake: Mistake) -> Text {
     :bad_discovery => "Name a discovery or several, as in: route salt silica"
     :bad_row => "Give the fuel of a row that advise shows."
     :bad_wait => "A wait can be from 1 to {last_turn} turns."
+    :lone_u => "Type up to climb, or undo to take back a turn."
   }
 }
 

@@ -457,7 +457,7 @@ test "after go, a line doesn't repeat a warning, even after a look or a refusal"
   expect headlines(told) == [ammonia_warning] and stopped.contest.state.turn == 1
 
   var session = stopped
-  for line in ["plans", "undo", "up up up", "follow 9"] { _ = session.respond(line) }
+  for line in ["plans", "undo", "u", "up up up", "follow 9"] { _ = session.respond(line) }
   resumed = session.respond("go")
   expect alerts(resumed).is_empty() and told_firsts(resumed, :petrel).has((21, "phosphate", 6))
 }
@@ -658,6 +658,13 @@ test "there's nothing to take back at the start" {
   session.expect_no_undo()
   expect session.respond("undo 2") == ["That isn't a command. Type help for the list."]
   expect session.prompt().starts_with("Your move for turn 1?")
+}
+
+test "a lone u changes nothing, and keeps any held moves" {
+  start = opening(7, each("board", "down wait 5 up wait 6")).0
+  var session = copy start
+  expect session.respond("u") == ["Type up to climb, or undo to take back a turn."]
+  expect session == start
 }
 
 test "undo takes back one turn of a wait that was too long" {
