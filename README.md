@@ -101,7 +101,11 @@ climb, or undo to take back a turn." In a longer line, such as `u w`, it's `up`.
 
 Fuel never rises and a credit is never taken back, so **`undo` stops at a turn on which any probe
 spent fuel or scored.** There, as at the start, it says "No turn can be taken back." and changes
-nothing, so held moves stay held.
+nothing, so held moves stay held. Except at the start, a second line names the probes that spent
+fuel or, if none did, those that scored. With seed 2, after `wait 5`:
+
+    No turn can be taken back.
+    Turn 5 is final: Skua spent fuel.
 
 ## What's proved, and what's tested
 

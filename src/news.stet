@@ -144,6 +144,14 @@ pub fn rival_burns(before: Game, after: Game) -> List<Text> {
   told
 }
 
+// Why a turn can't be taken back, given that a probe spent fuel or scored on it.
+pub fn why_final(before: Game, after: Game) -> Text {
+  spent = Team.all.filter(team => after.probe(team).fuel < before.probe(team).fuel)
+  scored = Team.all.filter(team => after.record.points(team) > before.record.points(team))
+  (teams, deed) = if spent.is_empty() { (scored, "scored") } else { (spent, "spent fuel") }
+  "Turn {after.turn} is final: {listed(teams.map(team => team.title))} {deed}."
+}
+
 // Joins the words as in "a, b and c".
 pub fn listed(words: [Str]) -> Text {
   match words {

@@ -27,4 +27,19 @@ test "a rival's change of orbit is told, and the player's own isn't" {
     == ["  Turn 1: Skua drops to track 2.", "  Turn 1: Fulmar climbs to track 4."]
 }
 
+test "a turn is final for all who spent fuel on it, or else for all who scored" {
+  start = Game.from_seed(1)
+  expect why_final(start, start.next([:up, :down, :up]))
+    == "Turn 1 is final: Petrel, Skua and Fulmar spent fuel."
+  expect why_final(coast(race(), 9), coast(race(), 10))
+    == "Turn 10 is final: Petrel and Skua scored."
+
+  // Fulmar burns as the other two score.
+  probes = [race().probes[0], race().probes[1], probe_at(1, 0, 1)]
+  before = coast(Game.new(0, probes, race().eruptions), 9)
+  after = before.next([:wait, :wait, :up])
+  expect after.record.firsts.size == 2
+  expect why_final(before, after) == "Turn 10 is final: Fulmar spent fuel."
+}
+
 expect listed(["a", "b", "c"]) == "a, b and c"

@@ -35,6 +35,7 @@ const rules = """
 
   If you miscount, undo steps back one turn at a time. Fuel and firsts are
   final, so it can't take back a turn on which any probe spent fuel or scored.
+  It then says who did.
   """
 
 const commands = """
@@ -256,19 +257,23 @@ fn Session.undo(edit self) -> List<Text> {
       and @held.is_empty()
       and @has_quit == old @has_quit
   } else {
-    self == old self and result == ["No turn can be taken back."]
+    self == old self
+      and result.first() == "No turn can be taken back."
+      and result.size == if @past.is_empty() { 1 } else { 2 }
   }
 
-  if @past.last() is some(before) and not @contest.state.has_burn_or_credit_since(before.state) {
-    turn = @contest.state.turn
-    @contest = before
-    @past.truncate(@past.size - 1)
-    @held = []
-    @warned = []
-    return ["Turn {turn} is taken back."] + overview(@contest.state)
+  refused = "No turn can be taken back."
+  before = @past.last() else return [refused]
+  if @contest.state.has_burn_or_credit_since(before.state) {
+    return [refused, news.why_final(before.state, @contest.state)]
   }
 
-  ["No turn can be taken back."]
+  turn = @contest.state.turn
+  @contest = before
+  @past.truncate(@past.size - 1)
+  @held = []
+  @warned = []
+  ["Turn {turn} is taken back."] + overview(@contest.state)
 }
 
 // Flying a turn and taking it back leaves no trace, except that no moves are held. If the turn

@@ -649,6 +649,13 @@ fn Session.expect_no_undo(edit self) {
   expect self == before
 }
 
+// Types `undo`, which has to be refused for this reason and change nothing.
+fn Session.expect_final(edit self, reason: Str) {
+  before = copy self
+  expect @respond("undo") == ["No turn can be taken back.", reason]
+  expect self == before
+}
+
 fn Session.carried_by(self, team: Team) -> List<plume.Discovery> {
   @contest.state.record.cargo(team).map(sample => sample.discovery)
 }
@@ -728,15 +735,14 @@ test "undo never gives the player's fuel back" {
   var session = alone(2)
   _ = session.respond("wait {each("down", "up")} wait")
   session.expect_undo(3)
-  session.expect_no_undo()
+  session.expect_final("Turn 2 is final: Petrel spent fuel.")
 }
 
 test "undo never gives a rival's fuel back" {
-  (seed, burn) =
-    each((2, "  Turn 1: Skua drops to track 2."), (32, "  Turn 1: Fulmar drops to track 2."))
+  (seed, rival) = each((2, "Skua"), (32, "Fulmar"))
   var session = Session.new(Game.from_seed(seed))
-  expect session.respond("wait").has(burn)
-  session.expect_no_undo()
+  expect session.respond("wait").has("  Turn 1: {rival} drops to track 2.")
+  session.expect_final("Turn 1 is final: {rival} spent fuel.")
 }
 
 test "undo never takes back a credit, even if nobody spent fuel" {
@@ -747,12 +753,25 @@ test "undo never takes back a credit, even if nobody spent fuel" {
   var session = Session.new(Game.new(0, probes, eruptions))
   expect told_firsts(session.respond("wait 11"), team) == [(10, "silica", 3)]
   session.expect_undo(11)
+  session.expect_final("Turn 10 is final: {team.title} scored.")
+}
+
+test "a refused undo names the turn that's final, and who made it so" {
+  var session = Session.new(Game.from_seed(2))
   session.expect_no_undo()
+  _ = session.respond("wait 5")
+  session.expect_final("Turn 5 is final: Skua spent fuel.")
+  _ = session.respond("wait 4")
+  session.expect_final("Turn 9 is final: Skua scored.")
+
+  session = opening(7, "u w").0
+  session.expect_undo(2)
+  session.expect_final("Turn 1 is final: Petrel and Skua spent fuel.")
 }
 
 test "held moves outlast an undo that's refused" {
   var session = opening(7, "down wait 5 up wait 6").0
-  session.expect_no_undo()
+  session.expect_final("Turn 7 is final: Petrel spent fuel.")
   expect session.respond("go") == after_first_race().1
 }
 
@@ -774,8 +793,8 @@ test "in whole games, flying too far and stepping back leaves no trace" {
     moves.truncate(session.contest.state.turn - start)
     for _ in 0..rng.between(1, moves.size) {
       turn = start + moves.size
-      if moves.last() != :wait or tells_of_burn_or_first(told, turn) {
-        session.expect_no_undo()
+      if finality(told, turn, moves[moves.size - 1]) is some(reason) {
+        session.expect_final(reason)
         refused += 1
         break
       }
@@ -792,10 +811,22 @@ test "in whole games, flying too far and stepping back leaves no trace" {
   expect taken_back > 5 and refused > 5
 }
 
-fn tells_of_burn_or_first(lines: [Text], turn: Int) -> Bool {
-  lines
-    .filter(line => line.starts_with("  Turn {turn}:"))
-    .any(line => line.contains(" to track ") or line.contains(" is FIRST "))
+// Why this turn is final, going by the player's move and the news, or none if it isn't.
+fn finality(lines: [Text], turn: Int, move: Move) -> Text? {
+  var spent = List<Str>(), scored = List<Str>()
+  if move != :wait { spent.push("Petrel") }
+  for name in ["Petrel", "Skua", "Fulmar"] {
+    told = lines.filter(line => line.starts_with("  Turn {turn}: {name} "))
+    if told.any(line => line.contains(" to track ")) { spent.push(name) }
+    if told.any(line => line.contains(" is FIRST ")) { scored.push(name) }
+  }
+
+  if not spent.is_empty() {
+    return "Turn {turn} is final: {news.listed(spent)} spent fuel."
+  }
+
+  if not scored.is_empty() { return "Turn {turn} is final: {news.listed(scored)} scored." }
+  none
 }
 
 test "undo can go all the way back from the last turn" {
