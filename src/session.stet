@@ -148,11 +148,15 @@ fn Session.fly(edit self, moves: [Move], given: [Warning] = []) -> List<Text> {
     at < moves.size
       and start.after_all(moves[..at]) is some(before)
       and warnings.are_all_told(before, @contest, moves[at..], given, result)
-      // Held moves keep all that their line has given, and nothing from any other line.
-      and (@held.is_empty() or every warning: Warning {
-        @warned.has(warning)
-          == (given.has(warning) or warnings.is_due(before, @contest, moves[at..], given, warning))
-      })
+  }
+
+  // Held moves keep all the warnings that their line has given, and none from any other line.
+  claim if @contest.state.turn > start.state.turn and not @held.is_empty() {
+    at = @contest.state.turn - start.state.turn - 1
+    at < moves.size and start.after_all(moves[..at]) is some(before) and every warning: Warning {
+      @warned.has(warning)
+        == (given.has(warning) or warnings.is_due(before, @contest, moves[at..], given, warning))
+    }
   }
 
   // Each turn that's flown is remembered by itself, however long the line is.
@@ -171,6 +175,7 @@ fn Session.fly(edit self, moves: [Move], given: [Warning] = []) -> List<Text> {
     invariant @contest.state.turn == start.state.turn + at
     invariant start.state.probe(:petrel).after_all(moves[..at]) == @contest.state.probe(:petrel)
     invariant start.after_all(moves[..at]) == @contest
+    invariant @held.is_empty() and @warned.is_empty()
     invariant every done in 0..at { not calls_for_warning(start, moves, given, done) }
     invariant @past.starts_with(old @past) and @past.size == (old @past).size + at
     invariant are_stages(@past[(old @past).size..], start, moves)

@@ -26,12 +26,18 @@ pub fn due(before: Contest, after: Contest, line: [Move], given: [Warning]) -> L
     result.has(warning) == is_due(before, after, line, given, warning)
   }
 
-  // The line is never stopped by a warning that it has given.
-  claim every warning in result { not given.has(warning) }
+  claim result.is_empty() != is_any_due(before, after, line, given)
 
-  threats(before, after, line)
+  // No warning is a repeat, or is about a race that's over.
+  claim every warning in result {
+    not given.has(warning) and not after.state.record.is_credited(warning.discovery)
+  }
+
+  fresh = threats(before, after, line)
     .map(first => Warning.about(first))
     .filter(warning => not given.has(warning))
+  prove if not fresh.is_empty() { is_due(before, after, line, given, fresh[0]) }
+  fresh
 }
 
 pub spec fn is_any_due(before: Contest, after: Contest, line: [Move], given: [Warning]) -> Bool {
@@ -77,6 +83,7 @@ fn threats(before: Contest, after: Contest, line: [Move]) -> List<First> {
   proved require after.state.probe(:petrel).can_finish(line[1..])
 
   claim every first: First { result.has(first) == is_threat(before, after, line, first) }
+  claim every first in result { not after.state.record.is_credited(first.sample.discovery) }
 
   hoped = expected_firsts(before, line).filter(first => first.sample.team == :petrel)
   at_stake = hoped.filter(first => {
