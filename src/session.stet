@@ -220,7 +220,6 @@ fn fly_turn(
   claim result.is_empty() != warnings.is_any_due(old contest, contest, left, given)
   claim warnings.are_all_told(old contest, contest, left, given, lines)
 
-  proof orbit.rest_can_be_finished(contest.state.probe(:petrel), left)
   before = copy contest
   contest = before.after(left[0])
   lines.append(news.rival_burns(before.state, contest.state))
