@@ -23,6 +23,12 @@ pub fn Mission.for_everything(state: Game, team: Team) -> Mission {
   }
 }
 
+// The player's mission to report every one of these discoveries.
+pub fn Mission.for_route(state: Game, wanted: [Discovery]) -> Mission {
+  eruptions = state.eruptions.filter(eruption => wanted.has(eruption.discovery))
+  Mission { team: :petrel, eruptions, needs_all: true }
+}
+
 // A probe as it would be after some moves.
 pub data Flight {
   turn: Turn,
@@ -98,7 +104,7 @@ fn Mission.advance(self, take flight: Flight, move: Move) -> Flight {
 }
 
 // What `advance` makes of these moves, which is the flight that `is_borne_out` is about.
-spec fn Mission.flown(self, state: Game, moves: [Move]) -> Flight {
+pub spec fn Mission.flown(self, state: Game, moves: [Move]) -> Flight {
   last = moves.last() else return @launch(state)
   before = @flown(state, moves[..moves.size - 1])
   if before.probe.refusal(last) is none and before.turn < last_turn {

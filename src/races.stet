@@ -20,24 +20,33 @@ pub fn flights(start: Game, plans: Courses, wanted: [Discovery]) -> List<Flight>
   proved require every discovery in wanted { not start.record.is_credited(discovery) }
 
   claim every flight in result { start.probe(:petrel).can_finish(flight.moves) }
+  claim every flight in result { flight.moves.size <= last_turn - start.turn }
 
-  eruptions = start.eruptions.filter(eruption => wanted.has(eruption.discovery))
-  mission = Mission { team: :petrel, eruptions, needs_all: true }
+  // A flight's reports are the ones that its own moves would make.
+  claim every flight in result {
+    flight == Mission.for_route(start, wanted).flown(start, flight.moves)
+  }
+
+  mission = Mission.for_route(start, wanted)
   settled = last_rival_sample(start, plans, wanted)
   var frontier: List<Branch> = [Branch { flight: mission.launch(start), state: start }]
   var found = List<Flight>()
   for step in 0..last_turn - start.turn {
     invariant every branch in frontier {
-      branch.flight.came_from(start.probe(:petrel)) and branch.flight.turn == start.turn + step
+      branch.flight.came_from(start.probe(:petrel))
+        and branch.flight.moves.size == step
+        and branch.flight.turn == start.turn + step
+        and branch.flight == mission.flown(start, branch.flight.moves)
     }
+
+    invariant every flight in found { flight == mission.flown(start, flight.moves) }
 
     // A dead heat is settled as its samples are collected. After the last one that there could be,
     // the other discoveries make no difference, and the search stays small by ignoring them.
     relevant: [Discovery] = if start.turn + step + 1 < settled { Discovery.all } else { wanted }
     frontier = best_of(continuations(mission, frontier, forecast.orders_at(plans, step)), relevant)
-    for branch in frontier {
-      if mission.is_accomplished(branch.flight) { found.push(branch.flight) }
-    }
+    finished = frontier.filter(branch => mission.is_accomplished(branch.flight))
+    found.append(finished.map(branch => branch.flight))
   }
 
   found
@@ -65,12 +74,21 @@ fn continuations(mission: Mission, branches: [Branch], planned: game.Orders) -> 
   proved require every branch in branches { branch.flight.turn < last_turn }
 
   claim every next in result {
-    any branch in branches { next.flight.turn == branch.flight.turn + 1 }
+    any branch in branches {
+      next.flight.moves.size == branch.flight.moves.size + 1
+        and next.flight.turn == branch.flight.turn + 1
+    }
   }
 
   claim every start: Probe {
     if every branch in branches { branch.flight.came_from(start) } {
       every branch in result { branch.flight.came_from(start) }
+    }
+  }
+
+  claim every start: Game {
+    if every branch in branches { branch.flight == mission.flown(start, branch.flight.moves) } {
+      every branch in result { branch.flight == mission.flown(start, branch.flight.moves) }
     }
   }
 

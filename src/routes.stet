@@ -17,8 +17,7 @@ pub fn unopposed(state: Game, wanted: [Discovery]) -> List<Flight> {
   claim every flight in result { state.probe(:petrel).can_finish(flight.moves) }
   claim every flight in result { flight.moves.size <= last_turn - state.turn }
 
-  eruptions = state.eruptions.filter(eruption => wanted.has(eruption.discovery))
-  mission = Mission { team: :petrel, eruptions, needs_all: true }
+  mission = Mission.for_route(state, wanted)
   mission.search(state, last_turn)
     .filter(flight => mission.is_accomplished(flight))
     .sorted_by(flight => (fuel_for(flight.moves), timing(flight)))
