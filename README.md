@@ -39,6 +39,7 @@ The most points win.
 | `board`, `map` | draw the tracks flat, or as circles |
 | `help`, `quit` | see the rules again, or leave |
 
+`route` weighs every legal flight against the rivals' plans, and settles dead heats as the game does.
 With seed 7, `route ammonia` shows what fuel can buy:
 
     Routes to ammonia, if the rivals keep to their plans
@@ -142,13 +143,16 @@ Proved, for every turn of every game:
   the row above. That the rows are the best ones, and that any are found, is only tested. So are the
   order of a row's firsts, and which row `follow` picks.
 - **Warnings.** A line stops after the first turn on which a warning is due, and no sooner unless
-  the game ends. You get every warning that's due then. The held moves are just the unflown ones,
-  and can always be flown. A warning's route can be flown too, but that it wins is only tested. So
-  are the order of the warnings, and that only `go` flies held moves.
+  the game ends. You get every warning that's due then. One that the line has already given is never
+  due. The held moves are just the unflown ones, can always be flown, and are kept with just the
+  warnings that their line has given. A warning's route can be flown too, but that it wins is only
+  tested. So are the order of the warnings, that no others are printed, and that only `go` flies
+  held moves and carries on their line's warnings.
 - **Undo.** It goes back one turn, to just the game and the rivals' plans that there were then, and
   discards any held moves. Nothing is left of that turn. A line that takes no turn makes no
   difference to what's taken back. It's refused only if there's no turn left, or if any probe spent
-  fuel or scored on the last one, and then it changes nothing.
+  fuel or scored on the last one, and then it changes nothing. The reason that it gives is only
+  tested.
 - **The rivals.** Advice, warnings and held moves don't affect them. After a line, the game and the
   rivals' plans are just what playing its flown moves one by one would give.
 
@@ -165,6 +169,7 @@ Only tested:
   `plans` and `route` in between, over whole games.
 - That the rivals' search finds the races that an earlier report or sample would win, against trying
   every sequence of moves. That they pick good plans, on examples.
+- That a lone `u` changes nothing.
 - The deal, and when the game ends.
 
 Checked as the game runs: that no line is answered once the game is over.
