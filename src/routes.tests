@@ -82,6 +82,18 @@ test "the routes in the README are the ones that are offered" {
   ]
 }
 
+fn opening_moves(seed: Int, discovery: Discovery) -> List<Text> {
+  start = Game.from_seed(seed)
+  printed_rows(start, Contest.new(start).plans, [discovery]).map(row => row[4])
+}
+
+test "of several equally good flights, the same one is always shown" {
+  expect opening_moves(36, :salt)
+    == ["wait 28 up wait 2 down wait 11", "wait 34 up wait 4 down wait down up"]
+  expect opening_moves(65, :cyanide)
+    == ["wait 40 up wait down wait", "wait 34 up wait 4 down wait down wait up"]
+}
+
 test "there's no route to what's out of reach or already reported" {
   expect lines(alone(1), no_plans, [:salt])
     == ["No route can report salt with the fuel and time that's left."]

@@ -70,6 +70,17 @@ test "the game ends with the last credit, even partway through a line" {
   expect session.is_finished() and session.contest.state.turn == 10
 }
 
+test "of two teams that end with the most points, the one with more fuel wins" {
+  var session = opening(59, "wait 48").0
+  expect session.contest.state.turn == 1
+  expect session.respond("go").last_items(4) == [
+    "  Skua              16     0  -",
+    "  Fulmar            16     2  -",
+    "",
+    "Fulmar wins with 16 points and the most fuel left.",
+  ]
+}
+
 test "a rival with fuel beats a player who only coasts" {
   probes = [probe_at(3, 4, 0), probe_at(3, 5, 2), bystander()]
   var session = Session.new(Game.new(0, probes, [eruption(:silica, :outer, 1, 9)]))
@@ -106,6 +117,14 @@ test "plans follows both rivals' burns" {
     "  Turn 9: Skua crosses the inner plume and collects cyanide.",
     "  Turn 10: Fulmar crosses the outer plume and collects argon.",
   ]
+}
+
+test "moves that only wait are forecast and planned as a coast" {
+  var session = Session.new(Game.from_seed(7))
+  expect session.respond("forecast wait 3") == session.respond("forecast")
+  expect session.respond("forecast")[0] == "Forecast, if nobody changes orbit"
+  expect session.respond("plans wait 3") == session.respond("plans")
+  expect session.respond("plans")[3] == "If you coast and they keep to their plans"
 }
 
 test "a forecast tries out the moves that were typed, and leaves out the rivals' burns" {
@@ -390,6 +409,18 @@ test "a silent slip doesn't stop the line" {
   expect session.contest.state.turn == 5
 }
 
+test "following the first row of advice wins a first, with no warning" {
+  var session = Session.new(Game.from_seed(7))
+  expect session.respond("advise")[1..3]
+    == ["  2 fuel, +3 by turn 11: silica", "    wait 2 down wait 7 up"]
+
+  told = session.respond("follow 2")
+  expect told[0] == "Flying: wait 2 down wait 7 up" and alerts(told).is_empty()
+  expect told.has("  Turn 9: Petrel crosses the inner plume and collects silica.")
+  expect told.has("  Turn 11: Petrel is FIRST to report silica (+3).")
+  expect told.has("  Petrel (you)       3     6  -")
+}
+
 test "follow changes nothing unless it's given the fuel of a row" {
   var session = Session.new(Game.from_seed(2))
   expect session.respond("follow {each("3", "x", "", "0", "-2", "9")}")
@@ -493,6 +524,39 @@ test "a line remembers its warnings however many times it stops, and still gives
     (21, []),
   ]
   expect session.contest.state.record.points(:petrel) == 16
+}
+
+test "another report turn makes a new warning" {
+  (stopped, told) = opening(24, "follow 2")
+  expect headlines(told) == ["Warning: Skua now plans to report ammonia on turn 9."]
+  expect stopped.contest.state.turn == 1
+
+  var session = stopped
+  resumed = session.respond("go")
+  expect headlines(resumed) == ["Warning: Skua now plans to report ammonia on turn 10."]
+  expect resumed.has("Stopped. Type go to fly the rest: wait up wait")
+  expect session.contest.state.turn == 7
+
+  finished = session.respond("go")
+  expect told_firsts(finished, :petrel) == [(10, "silica", 3)]
+  expect told_firsts(finished, :skua) == [(10, "ammonia", 3)]
+  expect session.contest.state.turn == 10
+}
+
+test "another rival makes a new warning" {
+  (stopped, told) = opening(9, "wait 48")
+  expect headlines(told) == ["Warning: Skua now plans to report salt on turn 25."]
+  expect stopped.contest.state.turn == 1
+
+  var session = stopped
+  resumed = session.respond("go")
+  expect headlines(resumed) == ["Warning: Fulmar now plans to report salt on turn 25."]
+  expect resumed.has("Stopped. Type go to fly the rest: wait 35")
+  expect session.contest.state.turn == 13
+
+  ended = session.respond("go")
+  expect ended.last() == "Skua and Fulmar tie with 14 points."
+  expect ended.has("  Petrel (you)       2     8  hydrogen")
 }
 
 test "a turn with a repeat and a new warning prints only the new one" {
@@ -767,6 +831,11 @@ test "a refused undo names the turn that's final, and who made it so" {
   session = opening(7, "u w").0
   session.expect_undo(2)
   session.expect_final("Turn 1 is final: Petrel and Skua spent fuel.")
+}
+
+test "a refused undo names all three probes if they all spent fuel" {
+  var session = opening(1, "down").0
+  session.expect_final("Turn 1 is final: Petrel, Skua and Fulmar spent fuel.")
 }
 
 test "held moves outlast an undo that's refused" {
