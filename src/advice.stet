@@ -1,14 +1,13 @@
 // Mission control's advice: the most points that each amount of fuel can add.
-//
-// The search plays the game's own turns, where the navigator has a copy of the rules for one probe.
-// A dead heat can depend on every team's points, and so on what the flight took from them earlier.
+// search.stet says how this differs from the other two searches.
 import ./command
 import ./forecast { Courses }
 import ./game { Game }
 import ./news
 import ./orbit { Move, Place, Probe, fuel_for, full_tank }
-import ./plume { discovery_count, last_turn }
-import ./record { First, Sample, Team }
+import ./plume { last_turn }
+import ./record { First, Sample }
+import ./search { Winners }
 
 const horizon = 24
 
@@ -71,11 +70,8 @@ fn turns_to_weigh(state: Game) -> Int { min(horizon, last_turn - state.turn) }
 // Some of the player's moves, and the game that they lead to.
 data Branch { moves: List<Move>, state: Game }
 
-// The branch's moves can be flown from this start, and account for its fuel and its track.
 spec fn Branch.came_from(self, start: Probe) -> Bool {
-  start.can_finish(@moves)
-    and @state.probe(:petrel).fuel == start.fuel - fuel_for(@moves)
-    and @state.probe(:petrel).place.track == start.place.track + orbit.climb_of(@moves)
+  start.leads_to(@moves, @state.probe(:petrel))
 }
 
 fn Branch.points(self) -> Int { @state.record.points(:petrel) }
@@ -93,7 +89,11 @@ fn best_by_fuel(start: Game, plans: Courses) -> List<Branch> {
       branch.came_from(start.probe(:petrel)) and branch.moves.size == step
     }
 
-    frontier = cheapest_of(continuations(frontier, forecast.orders_at(plans, step)))
+    frontier = search.best_in_each_situation(
+      continuations(frontier, forecast.orders_at(plans, step)),
+      branch => situation(branch.state),
+      branch => -fuel_for(branch.moves),
+    )
     for branch in frontier {
       fuel = fuel_for(branch.moves)
       if branch.points() > best[fuel].points() { best[fuel] = branch }
@@ -139,26 +139,12 @@ fn continuations(branches: [Branch], planned: game.Orders) -> List<Branch> {
 
 // Branches that share this on the same turn have the same prospects, apart from their fuel. Dead
 // heats go by the order of the samples, and by the points that the winners have.
-data Situation { place: Place, cargo: List<Sample>, winners: [Team?; discovery_count] }
+data Situation { place: Place, cargo: List<Sample>, winners: Winners }
 
 fn situation(state: Game) -> Situation {
-  var winners: [Team?; discovery_count] = [none; discovery_count]
-  for first in state.record.firsts { winners[Int(first.sample.discovery)] = first.sample.team }
+  winners = search.winners(state.record, _ => true)
   cargo = state.record.samples.filter(sample => winners[Int(sample.discovery)] is none)
   Situation { place: state.probe(:petrel).place, cargo, winners }
-}
-
-// Keeps only the cheapest branch in each situation, which is what makes the search small.
-fn cheapest_of(branches: [Branch]) -> List<Branch> {
-  claim every branch in result { branches.has(branch) }
-
-  var cheapest = Map<Situation, Int>()
-  for index, branch in branches {
-    edit held = cheapest.get_or_insert(situation(branch.state), index)
-    if fuel_for(branch.moves) < fuel_for(branches[held].moves) { held = index }
-  }
-
-  cheapest.values().map(index => branches[index])
 }
 
 pub fn lines(state: Game, plans: Courses) -> List<Text> {

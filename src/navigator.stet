@@ -1,10 +1,12 @@
 // Searches the moves that one probe could make, many turns ahead, for those that end in a report.
+// search.stet says how this differs from the other two searches.
 part agreement
 
 import ./game { Game, Orders }
 import ./orbit { Move, Place, Probe, Sector, fuel_for }
 import ./plume { Discovery, Eruption, Turn, last_turn }
 import ./record { First, Sample, Team }
+import ./search
 
 // What a search is looking for. It ignores every other discovery.
 pub data Mission {
@@ -39,12 +41,7 @@ pub data Flight {
   reports: List<First>,
 }
 
-// The flight's moves can be flown from this start, and account for its fuel and its track.
-pub spec fn Flight.came_from(self, start: Probe) -> Bool {
-  start.can_finish(@moves)
-    and @probe.fuel == start.fuel - fuel_for(@moves)
-    and @probe.place.track == start.place.track + orbit.climb_of(@moves)
-}
+pub spec fn Flight.came_from(self, start: Probe) -> Bool { start.leads_to(@moves, @probe) }
 
 // Whether this report would come before every competing one. A dead heat counts as a loss.
 pub fn would_score(report: First, competition: [First]) -> Bool {
@@ -152,19 +149,6 @@ pub fn Flight.sampled(self) -> Int { @reports.sum(report => Int(report.sample.tu
 // More fuel is better, and after that earlier samples, which win close races.
 fn Flight.merit(self) -> (Int, Int) { (@probe.fuel, -@sampled()) }
 
-// Keeps only the best flight in each situation, which is what makes the search small.
-fn best_of(take flights: List<Flight>) -> List<Flight> {
-  claim every flight in result { (old flights).has(flight) }
-
-  var best = Map<Situation, Int>()
-  for index, flight in flights {
-    edit held = best.get_or_insert(flight.situation(), index)
-    if flight.merit() > flights[held].merit() { held = index }
-  }
-
-  best.values().map(index => flights[index])
-}
-
 // The flights of at most `turns` moves whose last move makes a report, with the cheapest way to
 // each outcome among them. They're in order of length.
 pub fn Mission.search(self, state: Game, turns: Size) -> List<Flight> {
@@ -183,7 +167,11 @@ pub fn Mission.search(self, state: Game, turns: Size) -> List<Flight> {
     invariant every flight in frontier { flight.turn == state.turn + done }
     invariant every flight in frontier { flight == @flown(state, flight.moves) }
 
-    frontier = best_of(@continuations(frontier))
+    frontier = search.best_in_each_situation(
+      @continuations(frontier),
+      flight => flight.situation(),
+      flight => flight.merit(),
+    )
     found.append(frontier.filter(flight => flight.reports.last()?.reported == flight.turn))
   }
 

@@ -104,6 +104,13 @@ pub spec fn Probe.can_finish(self, moves: [Move]) -> Bool {
   }
 }
 
+// The probe can make all of these moves, and they account for the fuel and the track of `end`.
+pub spec fn Probe.leads_to(self, moves: [Move], end: Probe) -> Bool {
+  @can_finish(moves)
+    and end.fuel == @fuel - fuel_for(moves)
+    and end.place.track == @place.track + climb_of(moves)
+}
+
 // The probe after all of these moves, or none if one of them would be refused.
 pub spec fn Probe.after_all(self, moves: [Move]) -> Probe? {
   last = moves.last() else return self

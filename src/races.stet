@@ -1,14 +1,12 @@
 // Searches the player's ways to collect and report some discoveries, against the rivals' plans.
-//
-// A dead heat goes to the team that had fewer points, so two flights that collect and report on the
-// same turns can end differently, by what else they won on the way. The navigator can't tell them
-// apart, so this search plays the game's own turns beside each of its flights.
+// search.stet says how this differs from the other two searches.
 import ./forecast { Courses }
 import ./game { Game }
 import ./navigator { Flight, Mission }
 import ./orbit { Place, Probe }
-import ./plume { Discovery, discovery_count, last_turn }
+import ./plume { Discovery, last_turn }
 import ./record { Team }
+import ./search { Winners }
 
 // A flight, which goes on as if it had no rivals, and the game that its moves really lead to.
 data Branch { flight: Flight, state: Game }
@@ -112,16 +110,11 @@ data Situation {
   on_board: u64,
   reported: u64,
   queues: List<(Discovery, Team)>,  // who holds what's still to be won, in the order of a dead heat
-  winners: [Team?; discovery_count],
+  winners: Winners,
 }
 
 fn Branch.situation(self, relevant: [Discovery]) -> Situation {
-  var winners: [Team?; discovery_count] = [none; discovery_count]
-  for first in @state.record.firsts {
-    discovery = first.sample.discovery
-    if relevant.has(discovery) { winners[Int(discovery)] = first.sample.team }
-  }
-
+  winners = search.winners(@state.record, discovery => relevant.has(discovery))
   var queues = List<(Discovery, Team)>()
   for sample in @state.record.samples {
     if winners[Int(sample.discovery)] is none and relevant.has(sample.discovery) {
