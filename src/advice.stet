@@ -43,10 +43,10 @@ pub fn rows(state: Game, plans: Courses) -> List<Row> {
   claim every i in 1..result.size { result[i - 1].points() < result[i].points() }
 
   var kept = List<Row>(), most = 0
-  for branch in best_by_fuel(state, plans) {
+  for playout in best_by_fuel(state, plans) {
     invariant every row in kept { 0 < row.points() <= most }
 
-    row = weigh(state, plans, branch.moves)
+    row = weigh(state, plans, playout.moves)
     if row.points() > most {
       most = row.points()
       kept.push(row)
@@ -68,42 +68,42 @@ fn weigh(state: Game, plans: Courses, moves: [Move]) -> Row {
 fn turns_to_weigh(state: Game) -> Int { min(horizon, last_turn - state.turn) }
 
 // Some of the player's moves, and the game that they lead to.
-data Branch { moves: List<Move>, state: Game }
+data Playout { moves: List<Move>, state: Game }
 
-spec fn Branch.came_from(self, start: Probe) -> Bool {
+spec fn Playout.came_from(self, start: Probe) -> Bool {
   start.leads_to(@moves, @state.probe(:petrel))
 }
 
-fn Branch.points(self) -> Int { @state.record.points(:petrel) }
+fn Playout.points(self) -> Int { @state.record.points(:petrel) }
 
-// Item N is the shortest branch with the most points for N fuel. If N fuel does no better than a
-// smaller amount, it may be a worse branch, or have no moves.
-fn best_by_fuel(start: Game, plans: Courses) -> List<Branch> {
-  claim every branch in result { start.probe(:petrel).can_finish(branch.moves) }
-  claim every branch in result { branch.moves.size <= turns_to_weigh(start) }
+// Item N is the shortest playout with the most points for N fuel. If N fuel does no better than a
+// smaller amount, it may be a worse playout, or have no moves.
+fn best_by_fuel(start: Game, plans: Courses) -> List<Playout> {
+  claim every playout in result { start.probe(:petrel).can_finish(playout.moves) }
+  claim every playout in result { playout.moves.size <= turns_to_weigh(start) }
 
-  root = Branch { moves: [], state: start }
-  var best = List.filled(full_tank + 1, root), frontier: List<Branch> = [root]
+  root = Playout { moves: [], state: start }
+  var best = List.filled(full_tank + 1, root), frontier: List<Playout> = [root]
   for step in 0..turns_to_weigh(start) {
-    invariant every branch in frontier {
-      branch.came_from(start.probe(:petrel)) and branch.moves.size == step
+    invariant every playout in frontier {
+      playout.came_from(start.probe(:petrel)) and playout.moves.size == step
     }
 
     frontier = search.best_in_each_situation(
-      continuations(frontier, forecast.orders_at(plans, step)),
-      branch => situation(branch.state),
-      branch => -fuel_for(branch.moves),
+      play_every_move(frontier, forecast.orders_at(plans, step)),
+      playout => playout.situation(),
+      playout => -fuel_for(playout.moves),
     )
-    for branch in frontier {
-      fuel = fuel_for(branch.moves)
-      if branch.points() > best[fuel].points() { best[fuel] = branch }
+    for playout in frontier {
+      fuel = fuel_for(playout.moves)
+      if playout.points() > best[fuel].points() { best[fuel] = playout }
     }
   }
 
   best
 }
 
-fn Branch.next(self, orders: game.Orders) -> Branch {
+fn Playout.next(self, orders: game.Orders) -> Playout {
   proved require @state.allows(orders)
 
   claim result.moves == @moves + [orders[0]]
@@ -111,40 +111,40 @@ fn Branch.next(self, orders: game.Orders) -> Branch {
     if @came_from(start) { result.came_from(start) }
   }
 
-  Branch { moves: @moves + [orders[0]], state: @state.next(orders) }
+  Playout { moves: @moves + [orders[0]], state: @state.next(orders) }
 }
 
-// Each branch with each move that the player could add, while the rivals make their planned ones.
-fn continuations(branches: [Branch], planned: game.Orders) -> List<Branch> {
+// Each playout with each move that the player could add, while the rivals make their planned ones.
+fn play_every_move(playouts: [Playout], planned: game.Orders) -> List<Playout> {
   claim every next in result {
-    any branch in branches { next.moves.size == branch.moves.size + 1 }
+    any playout in playouts { next.moves.size == playout.moves.size + 1 }
   }
 
   claim every start: Probe {
-    if every branch in branches { branch.came_from(start) } {
-      every branch in result { branch.came_from(start) }
+    if every playout in playouts { playout.came_from(start) } {
+      every playout in result { playout.came_from(start) }
     }
   }
 
-  var longer = List<Branch>()
-  for branch in branches {
+  var longer = List<Playout>()
+  for playout in playouts {
     for move in Move.all {
       orders: game.Orders = [move, planned[1], planned[2]]
-      if branch.state.allows(orders) { longer.push(branch.next(orders)) }
+      if playout.state.allows(orders) { longer.push(playout.next(orders)) }
     }
   }
 
   longer
 }
 
-// Branches that share this on the same turn have the same prospects, apart from their fuel. Dead
-// heats go by the order of the samples, and by the points that the winners have.
-data Situation { place: Place, cargo: List<Sample>, winners: Winners }
+// Playouts that share this on the same turn can add the same points, apart from their fuel. It has
+// every team's cargo and credits, since dead heats go by the order of the samples and by points.
+data ScoringSituation { place: Place, cargo: List<Sample>, winners: Winners }
 
-fn situation(state: Game) -> Situation {
-  winners = search.winners(state.record, _ => true)
-  cargo = state.record.samples.filter(sample => winners[Int(sample.discovery)] is none)
-  Situation { place: state.probe(:petrel).place, cargo, winners }
+fn Playout.situation(self) -> ScoringSituation {
+  winners = search.winners(@state.record, _ => true)
+  cargo = @state.record.samples.filter(sample => winners[Int(sample.discovery)] is none)
+  ScoringSituation { place: @state.probe(:petrel).place, cargo, winners }
 }
 
 pub fn lines(state: Game, plans: Courses) -> List<Text> {

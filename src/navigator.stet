@@ -135,12 +135,13 @@ fn Flight.has(self, discovery: Discovery) -> Bool {
     or @reports.any(report => report.sample.discovery == discovery)
 }
 
-// Flights that share this on the same turn have the same prospects, apart from their fuel.
-data Situation { place: Place, cargo: List<Sample>, reported: u64 }
+// Flights that share this on the same turn have the same prospects, apart from their fuel. It
+// has nothing of the other probes, since their reports are the same for every flight.
+data SoloSituation { place: Place, cargo: List<Sample>, reported: u64 }
 
-fn Flight.situation(self) -> Situation {
+fn Flight.situation(self) -> SoloSituation {
   reported = @reports.sum(report => u64(1) << Int(report.sample.discovery))
-  Situation { place: @probe.place, cargo: @cargo, reported }
+  SoloSituation { place: @probe.place, cargo: @cargo, reported }
 }
 
 // The total of the turns on which the reported samples were collected.

@@ -9,7 +9,7 @@ import ./record { Team }
 import ./search { Winners }
 
 // A flight, which goes on as if it had no rivals, and the game that its moves really lead to.
-data Branch { flight: Flight, state: Game }
+data Racer { flight: Flight, state: Game }
 
 // Flights whose last move completes the reports of all these discoveries. For any that's left out,
 // one that's here costs no more, wins as many of the races and is as quick.
@@ -27,14 +27,14 @@ pub fn flights(start: Game, plans: Courses, wanted: [Discovery]) -> List<Flight>
 
   mission = Mission.for_route(start, wanted)
   settled = last_rival_sample(start, plans, wanted)
-  var frontier: List<Branch> = [Branch { flight: mission.launch(start), state: start }]
+  var frontier: List<Racer> = [Racer { flight: mission.launch(start), state: start }]
   var found = List<Flight>()
   for step in 0..last_turn - start.turn {
-    invariant every branch in frontier {
-      branch.flight.came_from(start.probe(:petrel))
-        and branch.flight.moves.size == step
-        and branch.flight.turn == start.turn + step
-        and branch.flight == mission.flown(start, branch.flight.moves)
+    invariant every racer in frontier {
+      racer.flight.came_from(start.probe(:petrel))
+        and racer.flight.moves.size == step
+        and racer.flight.turn == start.turn + step
+        and racer.flight == mission.flown(start, racer.flight.moves)
     }
 
     invariant every flight in found { flight == mission.flown(start, flight.moves) }
@@ -42,9 +42,10 @@ pub fn flights(start: Game, plans: Courses, wanted: [Discovery]) -> List<Flight>
     // A dead heat is settled as its samples are collected. After the last one that there could be,
     // the other discoveries make no difference, and the search stays small by ignoring them.
     relevant: [Discovery] = if start.turn + step + 1 < settled { Discovery.all } else { wanted }
-    frontier = best_of(continuations(mission, frontier, forecast.orders_at(plans, step)), relevant)
-    finished = frontier.filter(branch => mission.is_accomplished(branch.flight))
-    found.append(finished.map(branch => branch.flight))
+    frontier =
+      drop_outdone(race_every_move(mission, frontier, forecast.orders_at(plans, step)), relevant)
+    finished = frontier.filter(racer => mission.is_accomplished(racer.flight))
+    found.append(finished.map(racer => racer.flight))
   }
 
   found
@@ -67,45 +68,46 @@ fn last_rival_sample(start: Game, plans: Courses, wanted: [Discovery]) -> Int {
   latest
 }
 
-// Each branch with each move that the player could add, while the rivals make their planned ones.
-fn continuations(mission: Mission, branches: [Branch], planned: game.Orders) -> List<Branch> {
-  proved require every branch in branches { branch.flight.turn < last_turn }
+// Each racer with each move that the player could add, while the rivals make their planned ones.
+fn race_every_move(mission: Mission, racers: [Racer], planned: game.Orders) -> List<Racer> {
+  proved require every racer in racers { racer.flight.turn < last_turn }
 
   claim every next in result {
-    any branch in branches {
-      next.flight.moves.size == branch.flight.moves.size + 1
-        and next.flight.turn == branch.flight.turn + 1
+    any racer in racers {
+      next.flight.moves.size == racer.flight.moves.size + 1
+        and next.flight.turn == racer.flight.turn + 1
     }
   }
 
   claim every start: Probe {
-    if every branch in branches { branch.flight.came_from(start) } {
-      every branch in result { branch.flight.came_from(start) }
+    if every racer in racers { racer.flight.came_from(start) } {
+      every racer in result { racer.flight.came_from(start) }
     }
   }
 
   claim every start: Game {
-    if every branch in branches { branch.flight == mission.flown(start, branch.flight.moves) } {
-      every branch in result { branch.flight == mission.flown(start, branch.flight.moves) }
+    if every racer in racers { racer.flight == mission.flown(start, racer.flight.moves) } {
+      every racer in result { racer.flight == mission.flown(start, racer.flight.moves) }
     }
   }
 
-  var longer = List<Branch>()
-  for branch in branches {
-    for flight in take mission.continuations([branch.flight]) {
+  var longer = List<Racer>()
+  for racer in racers {
+    for flight in take mission.continuations([racer.flight]) {
       orders: game.Orders = [flight.moves[flight.moves.size - 1], planned[1], planned[2]]
 
       // A flight that's beaten can outlast the game.
-      state = if branch.state.allows(orders) { branch.state.next(orders) } else { branch.state }
-      longer.push(Branch { flight, state })
+      state = if racer.state.allows(orders) { racer.state.next(orders) } else { racer.state }
+      longer.push(Racer { flight, state })
     }
   }
 
   longer
 }
 
-// Branches that share this on the same turn can finish in the same ways, and win the same races.
-data Situation {
+// Racers that share this on the same turn can finish in the same ways, and win the same races. The
+// samples' turns are left out, since only their order settles a race.
+data RaceSituation {
   place: Place,
   on_board: u64,
   reported: u64,
@@ -113,7 +115,7 @@ data Situation {
   winners: Winners,
 }
 
-fn Branch.situation(self, relevant: [Discovery]) -> Situation {
+fn Racer.situation(self, relevant: [Discovery]) -> RaceSituation {
   winners = search.winners(@state.record, discovery => relevant.has(discovery))
   var queues = List<(Discovery, Team)>()
   for sample in @state.record.samples {
@@ -123,7 +125,7 @@ fn Branch.situation(self, relevant: [Discovery]) -> Situation {
   }
 
   queues.sort_by(holder => Int(holder.0))
-  Situation {
+  RaceSituation {
     place: @flight.probe.place,
     on_board: @flight.cargo.sum(sample => u64(1) << Int(sample.discovery)),
     reported: @flight.reports.sum(report => u64(1) << Int(report.sample.discovery)),
@@ -133,26 +135,27 @@ fn Branch.situation(self, relevant: [Discovery]) -> Situation {
 }
 
 // The total of the turns on which the flight's samples were collected.
-fn Branch.sampled(self) -> Int {
+fn Racer.sampled(self) -> Int {
   @flight.sampled() + @flight.cargo.sum(sample => Int(sample.turn))
 }
 
-fn Branch.is_as_good_as(self, other: Branch) -> Bool {
+fn Racer.is_as_good_as(self, other: Racer) -> Bool {
   @flight.probe.fuel >= other.flight.probe.fuel and @sampled() <= other.sampled()
 }
 
-// Drops each branch for which another in the same situation is as good. The rest stay in order, so
-// of equal flights, the one that's kept is the one that waits longest before it burns.
-fn best_of(branches: [Branch], relevant: [Discovery]) -> List<Branch> {
-  claim every branch in result { branches.has(branch) }
+// Drops each racer for which another in the same situation is as good. A situation can keep
+// several, since `route` offers earlier samples for more fuel. The rest stay in order, so of equal
+// flights, the one that's kept is the one that waits longest before it burns.
+fn drop_outdone(racers: [Racer], relevant: [Discovery]) -> List<Racer> {
+  claim every racer in result { racers.has(racer) }
 
-  var best = Map<Situation, List<Int>>()
-  for index, branch in branches {
-    edit held = best.get_or_insert(branch.situation(relevant), [])
-    if held.any(other => branches[other].is_as_good_as(branch)) { continue }
-    held.retain(other => not branch.is_as_good_as(branches[other]))
+  var best = Map<RaceSituation, List<Int>>()
+  for index, racer in racers {
+    edit held = best.get_or_insert(racer.situation(relevant), [])
+    if held.any(other => racers[other].is_as_good_as(racer)) { continue }
+    held.retain(other => not racer.is_as_good_as(racers[other]))
     held.push(index)
   }
 
-  best.values().flat_map(held => held).sorted().map(index => branches[index])
+  best.values().flat_map(held => held).sorted().map(index => racers[index])
 }
