@@ -1,10 +1,10 @@
 // A game together with the plans that the computer teams are flying.
 import ./forecast { Courses }
 import ./game { Game }
-import ./navigator { Mission }
+import ./navigator
 import ./orbit { Move, Probe, climb_of, fuel_for, rest_can_be_finished }
 import ./plume { last_turn }
-import ./record { First, Team, rivals, team_count }
+import ./record { Team, rivals, team_count }
 import ./rival
 import ./routes
 
@@ -70,27 +70,14 @@ fn Contest.review_plans(edit self) {
   claim @state == old @state
 
   if @state.is_over() { return }
-  from_player = reports(@state, :petrel, likely_moves(@state))
+  from_player = navigator.reports(@state, :petrel, likely_moves(@state))
   for team in rivals {
-    var competition =
-      rivals.filter(other => other != team).flat_map(other => @planned_reports(other))
+    var competition = rivals
+      .filter(other => other != team)
+      .flat_map(other => navigator.planned_reports(@state, other, @plans[Int(other)]))
     competition.extend(from_player)
     @plans[Int(team)] = rival.choose_plan(@state, team, @plans[Int(team)], competition)
   }
-}
-
-// The reports that the team would make if nobody beat it to them. That includes any that it would
-// coast into after its plan, or a team that gave up on a race would seem to have left it.
-pub fn Contest.planned_reports(self, team: Team) -> List<First> {
-  var moves = copy @plans[Int(team)]
-  moves.grow_to(last_turn - @state.turn, :wait)
-  reports(@state, team, moves)
-}
-
-fn reports(state: Game, team: Team, moves: [Move]) -> List<First> {
-  proved require state.probe(team).can_finish(moves) and moves.size <= last_turn - state.turn
-
-  Mission.for_everything(state, team).follow(state, moves).reports
 }
 
 // The rivals can't see what the player intends. They guess the cheapest way to report what's on

@@ -130,6 +130,23 @@ pub fn Mission.follow(self, state: Game, moves: [Move]) -> Flight {
   flight
 }
 
+// The reports that the team would make by these moves, if nobody beat it to them.
+pub fn reports(state: Game, team: Team, moves: [Move]) -> List<First> {
+  proved require state.probe(team).can_finish(moves) and moves.size <= last_turn - state.turn
+
+  Mission.for_everything(state, team).follow(state, moves).reports
+}
+
+// The reports of a plan, and any that the team would coast into after it. Without those, a team
+// that gave up on a race would seem to have left it.
+pub fn planned_reports(state: Game, team: Team, plan: [Move]) -> List<First> {
+  proved require state.probe(team).can_finish(plan)
+
+  var moves = copy plan.first_items(last_turn - state.turn)
+  moves.grow_to(last_turn - state.turn, :wait)
+  reports(state, team, moves)
+}
+
 fn Flight.has(self, discovery: Discovery) -> Bool {
   @cargo.any(sample => sample.discovery == discovery)
     or @reports.any(report => report.sample.discovery == discovery)

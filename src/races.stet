@@ -58,9 +58,7 @@ fn last_rival_sample(start: Game, plans: Courses, wanted: [Discovery]) -> Int {
 
   var latest = 0
   for team in record.rivals {
-    var moves = copy plans[Int(team)].first_items(last_turn - start.turn)
-    moves.grow_to(last_turn - start.turn, :wait)
-    for report in Mission.for_everything(start, team).follow(start, moves).reports {
+    for report in navigator.planned_reports(start, team, plans[Int(team)]) {
       if wanted.has(report.sample.discovery) { latest = max(latest, report.sample.turn) }
     }
   }
