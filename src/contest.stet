@@ -6,7 +6,6 @@ import ./orbit { Move, Probe, climb_of, fuel_for, rest_can_be_finished }
 import ./plume { last_turn }
 import ./record { Team, rivals, team_count }
 import ./rival
-import ./routes
 
 // The player's entry in `plans` is always empty.
 pub type Contest { pub readonly state: Game, pub readonly plans: Courses }
@@ -70,7 +69,7 @@ fn Contest.review_plans(edit self) {
   claim @state == old @state
 
   if @state.is_over() { return }
-  from_player = navigator.reports(@state, :petrel, likely_moves(@state))
+  from_player = navigator.reports(@state, :petrel, rival.likely_moves(@state))
   for team in rivals {
     var competition = rivals
       .filter(other => other != team)
@@ -78,17 +77,4 @@ fn Contest.review_plans(edit self) {
     competition.extend(from_player)
     @plans[Int(team)] = rival.choose_plan(@state, team, @plans[Int(team)], competition)
   }
-}
-
-// The rivals can't see what the player intends. They guess the cheapest way to report what's on
-// board, or else that the player will coast.
-fn likely_moves(state: Game) -> List<Move> {
-  claim state.probe(:petrel).can_finish(result) and result.size <= last_turn - state.turn
-
-  cargo = state.record.cargo(:petrel).map(sample => sample.discovery)
-  if not cargo.is_empty() and routes.unopposed(state, cargo).first() is some(cheapest) {
-    return cheapest.moves
-  }
-
-  List.filled(last_turn - state.turn, Move.wait)
 }

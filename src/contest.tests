@@ -28,14 +28,6 @@ test "each rival races the other for a big prize, and only Skua for a small one"
   expect contest.state.record.points(winner) == prize.points
 }
 
-test "the rivals expect the player to coast, or to make the cheapest report of what's on board" {
-  // Petrel collects on turn 3, on a track that has no window.
-  probes = [probe_at(2, 21, 4), bystander(), bystander()]
-  start = Game.new(0, probes, [eruption(:salt, :inner, 3, 3)])
-  expect likely_moves(start) == List.filled(48, Move.wait)
-  expect likely_moves(fixtures.coast(start, 3)) == [:wait, :wait, :wait, :up, :wait]
-}
-
 test "a rival keeps to the plan that it has shown, if another is only as good" {
   start =
     Game.new(0, [bystander(), probe_at(3, 21, 2), bystander()], [eruption(:silica, :inner, 3, 9)])

@@ -164,6 +164,9 @@ fn Flight.situation(self) -> SoloSituation {
 // The total of the turns on which the reported samples were collected.
 pub fn Flight.sampled(self) -> Int { @reports.sum(report => Int(report.sample.turn)) }
 
+// Of two flights, the one with the smaller timing is the quicker.
+pub fn Flight.timing(self) -> (Int, Int) { (@turn, @sampled()) }
+
 // More fuel is better, and after that earlier samples, which win close races.
 fn Flight.merit(self) -> (Int, Int) { (@probe.fuel, -@sampled()) }
 
@@ -194,6 +197,20 @@ pub fn Mission.search(self, state: Game, turns: Size) -> List<Flight> {
   }
 
   found
+}
+
+// The player's ways to report all of these discoveries if there were no rivals, in order of fuel
+// and then of speed.
+pub fn unopposed(state: Game, wanted: [Discovery]) -> List<Flight> {
+  proved require every discovery in wanted { not state.record.is_credited(discovery) }
+
+  claim every flight in result { state.probe(:petrel).can_finish(flight.moves) }
+  claim every flight in result { flight.moves.size <= last_turn - state.turn }
+
+  mission = Mission.for_route(state, wanted)
+  mission.search(state, last_turn)
+    .filter(flight => mission.is_accomplished(flight))
+    .sorted_by(flight => (fuel_for(flight.moves), flight.timing()))
 }
 
 pub fn Mission.is_accomplished(self, flight: Flight) -> Bool {

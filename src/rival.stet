@@ -1,4 +1,4 @@
-// How a computer team picks its plan.
+// How a computer team picks its plan, and what it expects of the player.
 import ./game { Game }
 import ./navigator { Flight, Mission }
 import ./orbit { Move, fuel_for }
@@ -58,4 +58,17 @@ pub fn choose_plan(state: Game, team: Team, current: [Move], competition: [First
   }
 
   plan
+}
+
+// The rivals can't see what the player intends. They guess the cheapest way to report what's on
+// board, or else that the player will coast.
+pub fn likely_moves(state: Game) -> List<Move> {
+  claim state.probe(:petrel).can_finish(result) and result.size <= last_turn - state.turn
+
+  cargo = state.record.cargo(:petrel).map(sample => sample.discovery)
+  if not cargo.is_empty() and navigator.unopposed(state, cargo).first() is some(cheapest) {
+    return cheapest.moves
+  }
+
+  List.filled(last_turn - state.turn, Move.wait)
 }

@@ -34,3 +34,11 @@ test "a rival plans many turns ahead, and spends its last fuel on the better pri
   end = fixtures.play(start, plan.map(move => [:wait, move, :wait]))
   expect end.record.firsts.map(first => first.sample.discovery) == [:phosphate]
 }
+
+test "the rivals expect the player to coast, or to make the cheapest report of what's on board" {
+  // Petrel collects on turn 3, on a track that has no window.
+  probes = [probe_at(2, 21, 4), bystander(), bystander()]
+  start = Game.new(0, probes, [eruption(:salt, :inner, 3, 3)])
+  expect likely_moves(start) == List.filled(48, Move.wait)
+  expect likely_moves(coast(start, 3)) == [:wait, :wait, :wait, :up, :wait]
+}

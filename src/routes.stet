@@ -2,28 +2,12 @@
 import ./command
 import ./forecast { Courses }
 import ./game { Game }
-import ./navigator { Flight, Mission }
+import ./navigator { Flight }
 import ./news
 import ./orbit { Move, fuel_for }
-import ./plume { Discovery, last_turn }
+import ./plume { Discovery }
 import ./races
 import ./tables
-
-// Ways to collect and report all of these discoveries if there were no rivals, in order of fuel and
-// then of speed.
-pub fn unopposed(state: Game, wanted: [Discovery]) -> List<Flight> {
-  proved require every discovery in wanted { not state.record.is_credited(discovery) }
-
-  claim every flight in result { state.probe(:petrel).can_finish(flight.moves) }
-  claim every flight in result { flight.moves.size <= last_turn - state.turn }
-
-  mission = Mission.for_route(state, wanted)
-  mission.search(state, last_turn)
-    .filter(flight => mission.is_accomplished(flight))
-    .sorted_by(flight => (fuel_for(flight.moves), timing(flight)))
-}
-
-fn timing(flight: Flight) -> (Int, Int) { (flight.turn, flight.sampled()) }
 
 // A flight, and how many of its races it would win if the rivals kept to their plans.
 data Route { flight: Flight, wins: Int }
@@ -39,11 +23,11 @@ fn choices(state: Game, plans: Courses, wanted: [Discovery]) -> List<Route> {
 
   routes = races.flights(state, plans, wanted)
     .map(flight => Route { flight, wins: count_wins(state, plans, flight.moves, wanted) })
-    .sorted_by(route => (fuel_for(route.flight.moves), -route.wins, timing(route.flight)))
+    .sorted_by(route => (fuel_for(route.flight.moves), -route.wins, route.flight.timing()))
 
   var kept = List<Route>()
   for route in routes {
-    if kept.all(other => route.wins > other.wins or timing(route.flight) < timing(other.flight)) {
+    if kept.all(other => route.wins > other.wins or route.flight.timing() < other.flight.timing()) {
       kept.push(route)
     }
   }

@@ -1,8 +1,9 @@
 import random
 import ./contest { Contest }
 import ./fixtures { bystander, coast, eruption, probe_at }
+import ./navigator { Mission }
 import ./orbit { Fuel, Probe }
-import ./plume { Eruption, Side }
+import ./plume { Eruption, Side, last_turn }
 import ./record { First, Sample }
 
 const no_plans: Courses = [[], [], []]
@@ -207,7 +208,7 @@ test "no way to a discovery is cheaper, quicker or sampled sooner than the route
 test "the same goes in mid-game, with one sample on board and another to collect" {
   dealt = solo(each(0..4), each(1, 6))
   (held, next) = (dealt.eruptions[0].discovery, dealt.eruptions[1].discovery)
-  route = unopposed(dealt, [held])[0]
+  route = navigator.unopposed(dealt, [held])[0]
   moves = route.moves[..route.reports[0].sample.turn]
   start = fixtures.play(dealt, moves.map(move => [move, :wait, :wait]))
   expect start.record.has_sample(:petrel, held) and not start.record.is_credited(held)
