@@ -1,5 +1,5 @@
-// Reads what the player types.
-import ./orbit { Move }
+// Reads what the player types, and says what's wrong with a line that's refused.
+import ./orbit { Move, Refusal }
 import ./plume { Discovery, last_turn }
 
 pub type Command =
@@ -19,6 +19,22 @@ pub type Command =
   | quit
 
 pub type Mistake = unknown_word | bad_wait | bad_discovery | bad_row | lone_u
+
+pub fn correction(mistake: Mistake) -> Text {
+  match mistake {
+    :unknown_word => "That isn't a command. Type help for the list."
+    :bad_discovery => "Name a discovery or several, as in: route salt silica"
+    :bad_row => "Give the fuel of a row that advise shows."
+    :bad_wait => "A wait can be from 1 to {last_turn} turns."
+    :lone_u => "Type up to climb, or undo to take back a turn."
+  }
+}
+
+pub table objection(reason: Refusal) -> Str {
+  :no_fuel         => "You haven't enough fuel for that."
+  :no_lower_track  => "That would take you below track 1."
+  :no_higher_track => "That would take you above track 4."
+}
 
 // A blank line shows the board again, so that a stray Enter never costs a turn.
 pub fn parse(line: Str) -> Command {

@@ -1,77 +1,38 @@
 // Answers each line that the player types with the lines to print.
 import ./advice
 import ./board
-import ./command { Mistake }
+import ./command
 import ./contest { Contest }
 import ./forecast
 import ./game { Game }
+import ./help
 import ./news
 import ./orbit { Move, Refusal }
-import ./plume { discovery_count, last_turn }
+import ./plume { discovery_count }
 import ./record { Team }
 import ./routes
+import ./screens
 import ./tables
 import ./warnings { Warning }
 
-// How many discoveries are listed under the board.
-const upcoming_count = 4
-
-const rules = """
-  You fly Petrel (P). Skua (S) and Fulmar (F) are after the same discoveries.
-
-  1. COLLECT: end a turn in the plume (*) beside Enceladus (E), on the track
-     where a discovery is erupting.
-  2. REPORT: end a later turn in the window (=). Only the first report scores.
-
-  Inner tracks run faster, so to catch the moon, drop down and wait. A change of
-  track costs 1 fuel, and there's no more to be had. The most points win.
-
-  Rivals change their plans. They can swap back and forth between plans, and may
-  start on one that the other has already answered. If a change would cost you a
-  sample on board, or a first that your line was to report, you get a warning
-  and any route that wins if they keep to their plans. The line stops, and its
-  other moves are held until you type go, or fly another line in their place.
-  After go, that line doesn't repeat a warning that it has given.
-
-  If you miscount, undo steps back one turn at a time. Fuel and firsts are
-  final, so it can't take back a turn on which any probe spent fuel or scored.
-  It then says who did.
-  """
-
-const commands = """
-  down, up          change track, for 1 fuel and one turn (d, u). A lone u is
-                    refused, in case you meant undo
-  wait [N]          coast for one turn, or N (w). Moves chain: down wait 3 up
-  go                fly the moves that a warning held back (g)
-  undo              take back the last turn, and discard any held moves
-  forecast [MOVES]  see the encounters ahead, or try moves out for free (f)
-  plans [MOVES]     the same, but with the burns that the rivals intend (p)
-  route NAME...     find the cheapest and quickest ways to report these (r)
-  advise            find the most points that each amount of fuel can add in the
-                    next 24 turns, if the rivals keep to their plans (a)
-  follow N          fly the row that advise shows for N fuel
-  spray             list every discovery that's still to be collected (s)
-  firsts            show the record of firsts
-  board             show the board again (b, or an empty line)
-  map               draw the tracks as circles, which the board lays flat (m)
-  help, quit        (h, q)
-  """
+// A line of moves that's being flown: the moves that it has still to make, and the warnings that it
+// has given so far.
+data Line { unflown: List<Move>, given: List<Warning> = [] }
 
 pub type Session {
   contest: Contest,
-  past: List<Contest> = [],    // the contest just before each turn so far, oldest first
-  held: List<Move> = [],       // the rest of the last line that was flown, if a warning stopped it
-  warned: List<Warning> = [],  // the warnings that the held moves' line has given
+  past: List<Contest> = [],  // the contest just before each turn so far, oldest first
+  held: Line? = none,        // the rest of the last line that was flown, if a warning stopped it
   has_quit: Bool = false,
 }
   // Each step into the past goes back by one turn.
   claim every at, earlier in @past {
     earlier.state.turn + (@past.size - at) == @contest.state.turn
   }
-  // Held moves can always be flown.
-  claim @contest.state.probe(:petrel).can_finish(@held)
-  // A line's warnings are forgotten once none of its moves is held.
-  claim if @held.is_empty() { @warned.is_empty() }
+  // A line is held only while it has moves left, and they can always be flown.
+  claim if @held is some(line) {
+    not line.unflown.is_empty() and @contest.state.probe(:petrel).can_finish(line.unflown)
+  }
   // Nothing that the player types can refill a tank or take back a credit.
   claim every method { @contest.state.comes_after(old @contest.state) }
 
@@ -79,15 +40,11 @@ pub fn Session.new(take state: Game) -> Session { Session { contest: Contest.new
 
 pub fn Session.is_finished(self) -> Bool { @has_quit or @contest.state.is_over() }
 
-pub fn Session.greeting(self) -> List<Text> {
-  board.map(@contest.state) + [""] + help() + overview(@contest.state)
-}
+pub fn Session.greeting(self) -> List<Text> { screens.greeting(@contest.state) }
 
-pub fn Session.prompt(self) -> Text {
-  "Your move for turn {@contest.state.turn + 1}? (down, up, wait, forecast, plans, route, help)"
-}
+pub fn Session.prompt(self) -> Text { screens.prompt(@contest.state) }
 
-pub fn Session.respond(edit self, line: Str) -> List<Text> {
+pub fn Session.respond(edit self, typed: Str) -> List<Text> {
   require not @is_finished()
 
   // A line that takes no turn makes no difference to the game, or to what undo takes back.
@@ -95,36 +52,37 @@ pub fn Session.respond(edit self, line: Str) -> List<Text> {
     @contest == old @contest and @past == old @past
   }
 
-  request = command.parse(line) catch mistake { return [correction(mistake)] }
-  match request {
-    :fly(moves) => @fly(moves)
-    :go => if @held.is_empty() { ["No moves are waiting."] } else { @fly(@held, @warned) }
+  request = command.parse(typed) catch mistake { return [command.correction(mistake)] }
+  match take request {
+    :fly(moves) => @fly(Line { unflown: moves })
+    :go => if @held is some(line) { @fly(line) } else { ["No moves are waiting."] }
     :undo => @undo()
     :follow(fuel) => @follow(fuel)
     :forecast(moves) => @forecast(moves)
     :plans(moves) => @plans(moves)
     :route(wanted) => routes.lines(@contest.state, @contest.plans, wanted)
     :advise => advice.lines(@contest.state, @contest.plans)
-    :board => overview(@contest.state)
+    :board => screens.overview(@contest.state)
     :map => board.map(@contest.state)
     :spray => tables.spray(@contest.state, discovery_count)
     :firsts => tables.firsts(@contest.state)
-    :help => help()
+    :help => help.lines()
     :quit => @quit()
   }
 }
 
 pub fn Session.quit(edit self) -> List<Text> {
   @has_quit = true
-  ["", "You leave after turn {@contest.state.turn} of {last_turn}."] + results(@contest.state)
+  screens.farewell(@contest.state)
 }
 
-// Makes the moves until a warning or the end of the game. If any is illegal, it makes none. If
-// they're the rest of a line, `given` has the warnings that it gave before.
-fn Session.fly(edit self, moves: [Move], given: [Warning] = []) -> List<Text> {
+// Makes the line's moves until a warning or the end of the game. If any is illegal, it makes none.
+fn Session.fly(edit self, line: Line) -> List<Text> {
   proved require not @contest.state.is_over()
 
   spec start = old @contest
+  spec moves = line.unflown
+  spec given = line.given
   claim if start.state.probe(:petrel).can_finish(moves) {
     played = @contest.state.turn - start.state.turn
     0 <= played <= moves.size
@@ -137,7 +95,7 @@ fn Session.fly(edit self, moves: [Move], given: [Warning] = []) -> List<Text> {
       and (played == moves.size
         or (played > 0
           and (@contest.state.is_over() or calls_for_warning(start, moves, given, played - 1))))
-      and (@contest.state.is_over() or @held == moves[played..])
+      and (@contest.state.is_over() or (@held?.unflown else []) == moves[played..])
   } else {
     self == old self
   }
@@ -151,10 +109,10 @@ fn Session.fly(edit self, moves: [Move], given: [Warning] = []) -> List<Text> {
   }
 
   // Held moves keep all the warnings that their line has given, and none from any other line.
-  claim if @contest.state.turn > start.state.turn and not @held.is_empty() {
+  claim if @contest.state.turn > start.state.turn and @held is some(rest) {
     at = @contest.state.turn - start.state.turn - 1
     at < moves.size and start.after_all(moves[..at]) is some(before) and every warning: Warning {
-      @warned.has(warning)
+      rest.given.has(warning)
         == (given.has(warning) or warnings.is_due(before, @contest, moves[at..], given, warning))
     }
   }
@@ -164,68 +122,67 @@ fn Session.fly(edit self, moves: [Move], given: [Warning] = []) -> List<Text> {
     and @past.size == (old @past).size + @contest.state.turn - start.state.turn
     and are_stages(@past[(old @past).size..], start, moves)
 
-  if @refusal(moves) is some(reason) { return [objection(reason)] }
+  if @refusal(line.unflown) is some(reason) { return [command.objection(reason)] }
 
-  @held = []
-  @warned = []
+  @held = none
   var lines = List<Text>()
-  for at in 0..moves.size {
+  for at in 0..line.unflown.size {
     // The moves that are left can still be made, and the others have been.
     invariant not @contest.state.is_over() and @contest.state.probe(:petrel).can_finish(moves[at..])
     invariant @contest.state.turn == start.state.turn + at
     invariant start.state.probe(:petrel).after_all(moves[..at]) == @contest.state.probe(:petrel)
     invariant start.after_all(moves[..at]) == @contest
-    invariant @held.is_empty() and @warned.is_empty()
+    invariant @held is none
     invariant every done in 0..at { not calls_for_warning(start, moves, given, done) }
     invariant @past.starts_with(old @past) and @past.size == (old @past).size + at
     invariant are_stages(@past[(old @past).size..], start, moves)
 
     proof orbit.rest_can_be_finished(@contest.state.probe(:petrel), moves[at..])
     @past.push(@contest)
-    fresh = fly_turn(edit @contest, moves[at..], given, edit lines)
-    if @contest.state.is_over() { return lines + ending(@contest.state) }
+    fresh = fly_turn(edit @contest, line.unflown[at..], line.given, edit lines)
+    if @contest.state.is_over() { return lines + screens.ending(@contest.state) }
     if not fresh.is_empty() {
-      @held = moves[at + 1..]
-      if not @held.is_empty() { @warned = given + fresh }
+      rest = line.unflown[at + 1..]
+      if not rest.is_empty() { @held = Line { unflown: rest, given: line.given + fresh } }
       break
     }
   }
 
-  if not @held.is_empty() {
-    lines.push("Stopped. Type go to fly the rest: {command.spell(@held)}")
+  if @held is some(held) {
+    lines.push("Stopped. Type go to fly the rest: {command.spell(held.unflown)}")
   }
 
-  lines + overview(@contest.state)
+  lines + screens.overview(@contest.state)
 }
 
-// Makes the first of the moves that are left, and adds the turn's news and then its warnings.
+// Makes the first of a line's unflown moves, and adds the turn's news and then its warnings.
 // Returns those warnings.
 fn fly_turn(
   edit contest: Contest,
-  left: [Move],
+  unflown: [Move],
   given: [Warning],
   edit lines: List<Text>,
 ) -> List<Warning> {
   proved require not contest.state.is_over()
-  proved require left.size > 0 and contest.state.probe(:petrel).can_finish(left)
+  proved require unflown.size > 0 and contest.state.probe(:petrel).can_finish(unflown)
 
-  claim contest == (old contest).after(left[0])
+  claim contest == (old contest).after(unflown[0])
   claim contest.state.turn == (old contest).state.turn + 1
-  claim contest.state.probe(:petrel) == (old contest).state.probe(:petrel).after(left[0])
+  claim contest.state.probe(:petrel) == (old contest).state.probe(:petrel).after(unflown[0])
   claim contest.state.comes_after((old contest).state)
   claim every warning: Warning {
-    result.has(warning) == warnings.is_due(old contest, contest, left, given, warning)
+    result.has(warning) == warnings.is_due(old contest, contest, unflown, given, warning)
   }
 
-  claim result.is_empty() != warnings.is_any_due(old contest, contest, left, given)
-  claim warnings.are_all_told(old contest, contest, left, given, lines)
+  claim result.is_empty() != warnings.is_any_due(old contest, contest, unflown, given)
+  claim warnings.are_all_told(old contest, contest, unflown, given, lines)
 
   before = copy contest
-  contest = before.after(left[0])
+  contest = before.after(unflown[0])
   lines.append(news.rival_burns(before.state, contest.state))
   lines.append(news.lines(contest.state))
 
-  fresh = warnings.due(before, contest, left, given)
+  fresh = warnings.due(before, contest, unflown, given)
   for done, warning in fresh {
     invariant every told in fresh[..done] { lines.has(warnings.headline(told)) }
 
@@ -258,7 +215,7 @@ fn Session.undo(edit self) -> List<Text> {
       } {
     @contest == before
       and @past + [before] == old @past
-      and @held.is_empty()
+      and @held is none
       and @has_quit == old @has_quit
   } else {
     self == old self
@@ -275,9 +232,8 @@ fn Session.undo(edit self) -> List<Text> {
   turn = @contest.state.turn
   @contest = before
   @past.truncate(@past.size - 1)
-  @held = []
-  @warned = []
-  ["Turn {turn} is taken back."] + overview(@contest.state)
+  @held = none
+  ["Turn {turn} is taken back."] + screens.overview(@contest.state)
 }
 
 // Flying a turn and taking it back leaves no trace, except that no moves are held. If the turn
@@ -288,13 +244,13 @@ pub fn undo_leaves_no_trace(start: Session, move: Move) -> Bool {
   claim result
 
   var session = copy start
-  _ = session.fly([move])
+  _ = session.fly(Line { unflown: [move] })
   flown = copy session
   _ = session.undo()
   if flown.contest.state.has_burn_or_credit_since(start.contest.state) {
     session == flown
   } else {
-    session == Session { ..start, held: [], warned: [] }
+    session == Session { ..start, held: none }
   }
 }
 
@@ -302,63 +258,22 @@ fn Session.follow(edit self, fuel: Int) -> List<Text> {
   proved require not @contest.state.is_over()
 
   rows = advice.rows(@contest.state, @contest.plans)
-  row = rows.first_where(row => row.fuel() == fuel) else return [correction(:bad_row)]
-  ["Flying: {command.spell(row.moves)}"] + @fly(row.moves)
+  row = rows.first_where(row => row.fuel() == fuel) else return [command.correction(:bad_row)]
+  ["Flying: {command.spell(row.moves)}"] + @fly(Line { unflown: row.moves })
 }
 
 fn Session.forecast(self, moves: [Move]) -> List<Text> {
-  if @refusal(moves) is some(reason) { return [objection(reason)] }
+  if @refusal(moves) is some(reason) { return [command.objection(reason)] }
 
   forecast.lines(@contest.state, moves)
 }
 
 fn Session.plans(self, moves: [Move]) -> List<Text> {
-  if @refusal(moves) is some(reason) { return [objection(reason)] }
+  if @refusal(moves) is some(reason) { return [command.objection(reason)] }
 
-  plans = @contest.plans
-  intentions = record.rivals.map(team => intention(team, plans[Int(team)]))
-  intentions + [""] + forecast.planned_lines(@contest.state, [moves, plans[1], plans[2]])
+  screens.intentions(@contest.state, @contest.plans, moves)
 }
 
 fn Session.refusal(self, moves: [Move]) -> Refusal? {
   @contest.state.probe(:petrel).course_refusal(moves)
-}
-
-fn overview(state: Game) -> List<Text> {
-  title = if state.turn == 0 { "At the start" } else { "After turn {state.turn} of {last_turn}" }
-  var lines: List<Text> = ["", title]
-  lines.append(board.strip(state))
-  lines.append([""] + tables.teams(state))
-  lines.append([""] + tables.spray(state, upcoming_count))
-  lines.append(["", forecast.summary(state)])
-  lines
-}
-
-fn intention(team: Team, plan: [Move]) -> Text {
-  if plan.is_empty() { return "{team.title} has no plan, and will coast." }
-  "{team.title}'s plan, for {orbit.fuel_for(plan)} fuel: {command.spell(plan)}"
-}
-
-fn results(state: Game) -> List<Text> { tables.firsts(state) + [""] + tables.teams(state) }
-
-fn ending(state: Game) -> List<Text> {
-  ["", "The mission is over."] + results(state) + ["", tables.verdict(state)]
-}
-
-fn help() -> List<Text> { "{rules}\n\n{commands}".lines().map(line => "{line}") }
-
-fn correction(mistake: Mistake) -> Text {
-  match mistake {
-    :unknown_word => "That isn't a command. Type help for the list."
-    :bad_discovery => "Name a discovery or several, as in: route salt silica"
-    :bad_row => "Give the fuel of a row that advise shows."
-    :bad_wait => "A wait can be from 1 to {last_turn} turns."
-    :lone_u => "Type up to climb, or undo to take back a turn."
-  }
-}
-
-table objection(reason: Refusal) -> Str {
-  :no_fuel         => "You haven't enough fuel for that."
-  :no_lower_track  => "That would take you below track 1."
-  :no_higher_track => "That would take you above track 4."
 }

@@ -173,7 +173,7 @@ test "a forecast of some moves is the news that flying them brings" (
   dealt = Game.from_seed(seed)
   start = Game.new(dealt.moon, [dealt.probes[0], bystander(), bystander()], dealt.eruptions)
   var session = Session.new(start), moves: List<Move> = [:down]
-  for wish in wishes.first_items(last_turn) {
+  for wish in wishes.first_items(plume.last_turn) {
     moves.push(if session.refusal(moves + [wish]) is none { wish } else { :wait })
   }
 
@@ -243,7 +243,7 @@ test "each command shows what it names" {
   expect session.respond("board").join("\n") == "\n{overview_after_first_race}"
   expect session.respond("firsts").join("\n") == firsts_after_first_race
   expect session.respond("map") == board.map(session.contest.state)
-  expect session.respond("help").join("\n") == "{rules}\n\n{commands}"
+  expect session.respond("help") == help.lines()
   expect session.respond("route") == ["Name a discovery or several, as in: route salt silica"]
   expect session.respond("spray") == [
     "  Discovery  Points  Where    Turns",
@@ -379,7 +379,7 @@ test "held moves outlast a refusal, a mistake or a look, and only go uses them" 
   var session = copy stopped, unheld = opening(32, "down wait").0
   line = each("down down", "wait 0", "go on", "", "plans", "forecast", "advise", "follow 9", "h")
   expect session.respond(line) == unheld.respond(line)
-  expect session == stopped and not session.held.is_empty()
+  expect session == stopped and session.held is not none
 }
 
 test "flying the winning route discards the held moves" {
@@ -481,6 +481,8 @@ test "a warning gives a route that wins only by a dead heat" {
 
 const ammonia_warning = "Warning: Skua now plans to report ammonia on turn 20."
 
+fn Session.held_moves(self) -> List<Move> { @held?.unflown else [] }
+
 fn headlines(lines: [Text]) -> List<Text> { lines.filter(line => line.starts_with("Warning")) }
 
 test "after go, a line doesn't repeat a warning, even after a look or a refusal" {
@@ -495,7 +497,7 @@ test "after go, a line doesn't repeat a warning, even after a look or a refusal"
 
 test "retyping the held moves starts afresh" {
   var session = opening(276, "follow 2").0
-  expect command.spell(session.held) == "wait 6 down wait 12 up"
+  expect command.spell(session.held_moves()) == "wait 6 down wait 12 up"
   expect headlines(session.respond("wait 6 down wait 12 up")) == [ammonia_warning]
   expect session.contest.state.turn == 5
   expect alerts(session.respond("go")).is_empty() and session.contest.state.turn == 21
@@ -505,7 +507,7 @@ test "a line remembers its warnings however many times it stops, and still gives
   (stopped, told) = opening(317, "follow 6")
   var session = stopped, stops: List<(Int, List<Text>)> = [(1, headlines(told))]
   expect session.contest.state.turn == 1
-  while not session.held.is_empty() {
+  while session.held is not none {
     resumed = session.respond("go")
     stops.push((session.contest.state.turn, headlines(resumed)))
   }
@@ -566,7 +568,7 @@ test "a turn with a repeat and a new warning prints only the new one" {
   expect told.has(repeat)
 
   var resumed = copy stopped, retyped = copy stopped
-  expect headlines(retyped.respond(command.spell(stopped.held))) == [repeat, fresh]
+  expect headlines(retyped.respond(command.spell(stopped.held_moves()))) == [repeat, fresh]
   expect headlines(resumed.respond("go")) == [fresh]
 }
 
@@ -578,7 +580,7 @@ test "with no winning route, a warning says only what's known, since a rival may
   ]
 
   var session = stopped
-  while not session.held.is_empty() { _ = session.respond("go") }
+  while session.held is not none { _ = session.respond("go") }
   expect session.contest.state.record.firsts.any(
     first => first.sample.team == :petrel and first.sample.discovery == :phosphate
   )
@@ -602,12 +604,6 @@ fn Session.rows_shown(self) -> List<(Text, Text)> {
   session.respond("advise")[1..]
     .chunks(2)
     .map(row => ("{row[0].trim().cut(' ').0}", "{row[1].trim()}"))
-}
-
-test "the help explains mission control's commands, in 80 columns" {
-  expect help().all(line => line.size <= 80)
-  usage = each("advise ", "follow N ", "go ")
-  expect help().any(line => line.starts_with(usage))
 }
 
 // A first, as `plans` tells it.
@@ -691,7 +687,7 @@ test "in whole games, lines and go print just what flying them by hand would sho
 
     (expected, rest) = by_hand.fly_by_hand(moves, edit noticed)
     expect session.respond(line) == expected
-    expect session.contest == by_hand.contest and session.held == rest
+    expect session.contest == by_hand.contest and session.held_moves() == rest
     warned += expected.count(told => told.starts_with("Warning"))
     left = rest
   }
@@ -907,8 +903,6 @@ test "undo can go all the way back from the last turn" {
   session.expect_no_undo()
   expect session == start
 }
-
-test "the help explains undo" { expect help().any(line => line.starts_with("undo ")) }
 
 test "any line gets an answer" (line: Text) {
   var session = alone(2)

@@ -15,47 +15,47 @@ fn Warning.about(first: First) -> Warning {
   Warning { rival: first.sample.team, discovery: first.sample.discovery, turn: first.reported }
 }
 
-// The warnings to give after a turn, in the order that `plans` would now tell their firsts. `line`
-// is what was left to fly before the turn, and its first move took the contest from `before` to
-// `after`. `given` has the warnings that the line gave on earlier turns.
-pub fn due(before: Contest, after: Contest, line: [Move], given: [Warning]) -> List<Warning> {
-  proved require line.size > 0 and before.state.probe(:petrel).can_finish(line)
-  proved require after.state.probe(:petrel).can_finish(line[1..])
+// The warnings to give after a turn, in the order that `plans` would now tell their firsts.
+// `unflown` and `given` are the line's moves and warnings as that turn began, and the first of
+// those moves took the contest from `before` to `after`.
+pub fn due(before: Contest, after: Contest, unflown: [Move], given: [Warning]) -> List<Warning> {
+  proved require unflown.size > 0 and before.state.probe(:petrel).can_finish(unflown)
+  proved require after.state.probe(:petrel).can_finish(unflown[1..])
 
   claim every warning: Warning {
-    result.has(warning) == is_due(before, after, line, given, warning)
+    result.has(warning) == is_due(before, after, unflown, given, warning)
   }
 
-  claim result.is_empty() != is_any_due(before, after, line, given)
+  claim result.is_empty() != is_any_due(before, after, unflown, given)
 
   // No warning is a repeat, or is about a race that's over.
   claim every warning in result {
     not given.has(warning) and not after.state.record.is_credited(warning.discovery)
   }
 
-  fresh = threats(before, after, line)
+  fresh = threats(before, after, unflown)
     .map(first => Warning.about(first))
     .filter(warning => not given.has(warning))
-  prove if not fresh.is_empty() { is_due(before, after, line, given, fresh[0]) }
+  prove if not fresh.is_empty() { is_due(before, after, unflown, given, fresh[0]) }
   fresh
 }
 
-pub spec fn is_any_due(before: Contest, after: Contest, line: [Move], given: [Warning]) -> Bool {
+pub spec fn is_any_due(before: Contest, after: Contest, unflown: [Move], given: [Warning]) -> Bool {
   opaque
 
-  any warning: Warning { is_due(before, after, line, given, warning) }
+  any warning: Warning { is_due(before, after, unflown, given, warning) }
 }
 
 // These lines have every warning that's due.
 pub spec fn are_all_told(
   before: Contest,
   after: Contest,
-  line: [Move],
+  unflown: [Move],
   given: [Warning],
   told: [Text],
 ) -> Bool {
   every warning: Warning {
-    if is_due(before, after, line, given, warning) { told.has(headline(warning)) }
+    if is_due(before, after, unflown, given, warning) { told.has(headline(warning)) }
   }
 }
 
@@ -63,14 +63,14 @@ pub spec fn are_all_told(
 pub spec fn is_due(
   before: Contest,
   after: Contest,
-  line: [Move],
+  unflown: [Move],
   given: [Warning],
   warning: Warning,
 ) -> Bool {
   opaque
 
   not given.has(warning) and any first: First {
-    is_threat(before, after, line, first)
+    is_threat(before, after, unflown, first)
       and first.sample.team == warning.rival
       and first.sample.discovery == warning.discovery
       and first.reported == warning.turn
@@ -78,27 +78,30 @@ pub spec fn is_due(
 }
 
 // The rivals' firsts that are worth a warning, whether or not the line has given it.
-fn threats(before: Contest, after: Contest, line: [Move]) -> List<First> {
-  proved require line.size > 0 and before.state.probe(:petrel).can_finish(line)
-  proved require after.state.probe(:petrel).can_finish(line[1..])
+fn threats(before: Contest, after: Contest, unflown: [Move]) -> List<First> {
+  proved require unflown.size > 0 and before.state.probe(:petrel).can_finish(unflown)
+  proved require after.state.probe(:petrel).can_finish(unflown[1..])
 
-  claim every first: First { result.has(first) == is_threat(before, after, line, first) }
+  claim every first: First {
+    result.has(first) == is_threat(before, after, unflown, first)
+  }
+
   claim every first in result { not after.state.record.is_credited(first.sample.discovery) }
 
-  hoped = expected_firsts(before, line).filter(first => first.sample.team == :petrel)
+  hoped = expected_firsts(before, unflown).filter(first => first.sample.team == :petrel)
   at_stake = hoped.filter(first => {
-    first.reported <= before.state.turn + line.size
+    first.reported <= before.state.turn + unflown.size
       or after.state.record.has_sample(:petrel, first.sample.discovery)
   })
 
   // This step keeps the proof quick: every threat is to something that was at stake.
   prove every first: First {
-    if is_threat(before, after, line, first) {
+    if is_threat(before, after, unflown, first) {
       any lost in at_stake { lost.sample.discovery == first.sample.discovery }
     }
   }
 
-  expected_firsts(after, line[1..]).filter(first => {
+  expected_firsts(after, unflown[1..]).filter(first => {
     first.sample.team != :petrel
       and at_stake.any(lost => lost.sample.discovery == first.sample.discovery)
   })
@@ -106,17 +109,17 @@ fn threats(before: Contest, after: Contest, line: [Move]) -> List<First> {
 
 // A rival is now to have this first, which was to be Petrel's before the turn. Either Petrel was to
 // report it by the line's last move, or it has the sample on board.
-spec fn is_threat(before: Contest, after: Contest, line: [Move], first: First) -> Bool {
+spec fn is_threat(before: Contest, after: Contest, unflown: [Move], first: First) -> Bool {
   opaque
 
-  line.size > 0
+  unflown.size > 0
     and first.sample.team != :petrel
-    and forecast.foretells(after.state, [line[1..], after.plans[1], after.plans[2]], first)
+    and forecast.foretells(after.state, [unflown[1..], after.plans[1], after.plans[2]], first)
     and any was: First {
-      forecast.foretells(before.state, [line, before.plans[1], before.plans[2]], was)
+      forecast.foretells(before.state, [unflown, before.plans[1], before.plans[2]], was)
         and was.sample.team == :petrel
         and was.sample.discovery == first.sample.discovery
-        and (was.reported <= before.state.turn + line.size
+        and (was.reported <= before.state.turn + unflown.size
           or after.state.record.has_sample(:petrel, was.sample.discovery))
     }
 }
