@@ -1,8 +1,6 @@
 import ./contest { Contest }
-import ./fixtures { bystander, coast, crowded, eruption, probe_at }
+import ./fixtures { alone, bystander, coast, crowded, eruption, no_plans, probe_at }
 import ./orbit { Probe }
-
-const no_plans: Courses = [[], [], []]
 
 fn opening_advice(seed: Int) -> List<Text> {
   start = Game.from_seed(seed)
@@ -38,7 +36,7 @@ test "coasting has a row if it scores, and an amount of fuel that adds nothing h
 test "advice looks 24 turns ahead, counts what's on board, and leaves out what's been scored" {
   // Petrel reports silica on turn 10, collects salt on turn 29 and reports it on turn 34.
   eruptions = [eruption(:silica, :outer, 5, 5), eruption(:salt, :outer, 29, 29)]
-  start = Game.new(0, [probe_at(3, 5, 0), bystander(), bystander()], eruptions)
+  start = alone(probe_at(3, 5, 0), eruptions)
   expect lines(coast(start, 9), no_plans)[1..] == ["  0 fuel, +3 by turn 10: silica", "    wait"]
   expect lines(coast(start, 10), no_plans) == [
     "Advice up to turn 34, if the rivals keep to their plans",
@@ -48,8 +46,7 @@ test "advice looks 24 turns ahead, counts what's on board, and leaves out what's
 }
 
 test "advice stops at the last turn" {
-  start =
-    Game.new(9, [probe_at(2, 2, 1), bystander(), bystander()], [eruption(:salt, :inner, 31, 31)])
+  start = alone(probe_at(2, 2, 1), [eruption(:salt, :inner, 31, 31)], moon: 9)
   expect lines(coast(start, 47), no_plans) == [
     "Advice up to turn 48, if the rivals keep to their plans",
     "  1 fuel, +2 by turn 48: salt",
@@ -123,7 +120,7 @@ test "at the start of a deal, the rows are those that trying every sequence of m
   expect advised_offers(start, plans) == unbeaten_offers(start, plans)
 }
 
-test "the same goes in mid-game, with samples on board and dead heats" {
+test "in mid-game, with cargo and dead heats, the rows are those that trying every sequence finds" {
   (start, courses) = crowded(each(0..60))
   expect advised_offers(start, courses) == unbeaten_offers(start, courses)
 }

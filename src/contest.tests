@@ -1,10 +1,9 @@
-import ./fixtures { bystander, eruption, probe_at }
+import ./fixtures { bystander, eruption, probe_at, silica_race }
 import ./plume { Discovery }
 
 test "a rival notices the player's sample, and races it to the window" {
   // Petrel collects a turn before Skua does, and coasts to the window on turn 10.
-  probes = [probe_at(3, 4, 0), probe_at(3, 5, 2), bystander()]
-  var contest = Contest.new(Game.new(0, probes, [eruption(:silica, :outer, 1, 9)]))
+  var contest = Contest.new(silica_race(probe_at(3, 4, 0), probe_at(3, 5, 2)))
   while not contest.state.is_over() { contest.play(:wait) }
   expect contest.state.record.points(:skua) == 3 and contest.state.turn < 10
 }

@@ -5,6 +5,9 @@ import ./game { Game, Orders }
 import ./orbit { Fuel, Move, Place, Probe, Sector, Track }
 import ./plume { Discovery, Eruption, Side, Turn, last_turn }
 
+pub const all_wait: Orders = [:wait, :wait, :wait]
+pub const no_plans: Courses = [[], [], []]
+
 pub fn probe_at(track: Track, sector: Sector, fuel: Fuel) -> Probe {
   Probe { place: Place { track, sector }, fuel }
 }
@@ -14,6 +17,21 @@ pub fn bystander() -> Probe { probe_at(1, 0, 0) }
 
 pub fn eruption(discovery: Discovery, side: Side, from: Turn, through: Turn) -> Eruption {
   Eruption { discovery, side, from, through }
+}
+
+// A game in which both rivals are bystanders.
+pub fn alone(petrel: Probe, take eruptions: List<Eruption>, moon: Sector = 0) -> Game {
+  Game.new(moon, [petrel, bystander(), bystander()], eruptions)
+}
+
+pub fn without_rivals(dealt: Game) -> Game {
+  alone(dealt.probe(:petrel), dealt.eruptions, dealt.moon)
+}
+
+// Petrel and Skua are after silica. A probe that coasts from sector N of track 3 collects it on
+// turn N, and from sector 4 or 5 it reaches the window on turn 10.
+pub fn silica_race(petrel: Probe, skua: Probe) -> Game {
+  Game.new(0, [petrel, skua, bystander()], [eruption(:silica, :outer, 1, 9)])
 }
 
 // Plays the orders, with a wait in place of any move that a probe can't make.
@@ -32,7 +50,12 @@ pub fn play(start: Game, turns: [Orders]) -> Game {
   state
 }
 
-pub fn coast(start: Game, turns: Int) -> Game { play(start, List.filled(turns, game.all_wait)) }
+pub fn coast(start: Game, turns: Int) -> Game { play(start, List.filled(turns, all_wait)) }
+
+// Petrel makes these moves, while the rivals coast.
+pub fn fly(start: Game, moves: [Move]) -> Game {
+  play(start, moves.map(move => [move, :wait, :wait]))
+}
 
 // A game that's under way, with random courses from there to its last turn. The probes start close
 // to the moon and to each other, so that many of these games have cargo, races and dead heats.

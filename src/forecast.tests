@@ -1,41 +1,35 @@
-import ./fixtures { bystander, coast, eruption, play, probe_at }
+import ./fixtures { all_wait, alone, bystander, coast, eruption, play, probe_at, silica_race }
 import ./orbit { Place }
 
-fn race() -> Game {
-  probes = [probe_at(3, 5, 2), probe_at(3, 4, 0), bystander()]
-  Game.new(0, probes, [eruption(:silica, :outer, 1, 9)])
-}
-
 test "the forecast shows who would win a race, and how a burn would change that" {
-  expect lines(coast(race(), 3), []) == [
+  start = silica_race(probe_at(3, 5, 2), probe_at(3, 4, 0))
+  expect lines(coast(start, 3), []) == [
     "Forecast, if nobody changes orbit",
     "  Turn 4: Skua crosses the outer plume and collects silica.",
     "  Turn 5: Petrel crosses the outer plume and collects silica.",
     "  Turn 10: Petrel is in the window, with nothing new to report.",
     "  Turn 10: Skua is FIRST to report silica (+3), ahead of Petrel.",
   ]
-  expect lines(coast(race(), 5), [:down, :wait, :up]) == [
+  expect lines(coast(start, 5), [:down, :wait, :up]) == [
     "Forecast, if you fly that and nobody else changes orbit",
     "  Turn 8: Petrel is FIRST to report silica (+3), ahead of Skua.",
   ]
 }
 
 test "a forecast follows a burn that's typed for the very last turn" {
-  start =
-    Game.new(9, [probe_at(2, 2, 1), bystander(), bystander()], [eruption(:salt, :outer, 0, 0)])
+  start = alone(probe_at(2, 2, 1), [eruption(:salt, :outer, 0, 0)], moon: 9)
   expect lines(start, List.filled(47, Move.wait) + [:up]).last()
     == "  Turn 48: Petrel is in the window, with nothing new to report."
 }
 
 test "the innermost track has no encounters" {
-  lost = Game.new(0, [bystander(), bystander(), bystander()], [eruption(:salt, :inner, 1, 9)])
+  lost = alone(bystander(), [eruption(:salt, :inner, 1, 9)])
   expect lines(lost, []) == ["Forecast, if nobody changes orbit: no encounters."]
   expect summary(lost) == "If you coast: next plume never, next window never."
 }
 
 test "the summary names the turns that plain arithmetic gives" (place: Place) {
-  probes = [probe_at(place.track, place.sector, 0), bystander(), bystander()]
-  start = Game.new(5, probes, [eruption(:salt, :inner, 0, 0)])
+  start = alone(probe_at(place.track, place.sector, 0), [eruption(:salt, :inner, 0, 0)], moon: 5)
   speed = [6, 4, 2, 1][place.track - 1]
   var flyby = "never", window = "never"
   for turn in reverse 1..49 {
@@ -54,7 +48,7 @@ test "the forecast's lines are the news that follows, word for word" (
   var state = play(Game.from_seed(seed), opening), told = List<Text>()
   foretold = lines(state, [])
   while not state.is_over() {
-    state = state.next(game.all_wait)
+    state = state.next(all_wait)
     told.append(news.lines(state))
   }
 

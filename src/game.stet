@@ -7,8 +7,6 @@ import ./record { Record, Sample, Team, is_ranked, team_count, wins_dead_heat }
 // One move for each team, in the order of Team.all.
 pub type Orders = [Move; team_count]
 
-pub const all_wait: Orders = [:wait, :wait, :wait]
-
 pub type Game {
   pub readonly turn: Turn,
   pub readonly moon: Sector,

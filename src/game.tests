@@ -1,4 +1,4 @@
-import ./fixtures { bystander, coast, eruption, play, probe_at }
+import ./fixtures { all_wait, alone, bystander, coast, eruption, play, probe_at, silica_race }
 
 fn Game.credits(self) -> Text {
   @record.firsts
@@ -10,8 +10,7 @@ fn Game.credits(self) -> Text {
 
 test "a coasting probe collects in the plume, and scores at the window" {
   // The moon catches up in sector 12 on turn 4, and the probe goes on to sector 0 by turn 10.
-  probes = [probe_at(3, 4, 0), bystander(), bystander()]
-  start = Game.new(0, probes, [eruption(:silica, :outer, 4, 4)])
+  start = alone(probe_at(3, 4, 0), [eruption(:silica, :outer, 4, 4)])
   expect coast(start, 3).record.samples.is_empty()
   expect coast(start, 4).record.samples.size == 1
   expect coast(start, 9).credits() == ""
@@ -25,13 +24,12 @@ test "a flyby collects nothing too early, too late or on the wrong side" {
     eruption(:salt, :outer, 1, 3),
     eruption(:salt, :inner, 1, 9),
   )
-  start = Game.new(0, [probe_at(3, 4, 0), bystander(), bystander()], [missed])
+  start = alone(probe_at(3, 4, 0), [missed])
   expect coast(start, last_turn).record.samples.is_empty()
 }
 
 test "a probe that samples later can drop down and report first" {
-  probes = [probe_at(3, 5, 2), probe_at(3, 4, 0), bystander()]
-  start = Game.new(0, probes, [eruption(:silica, :outer, 1, 9)])
+  start = silica_race(probe_at(3, 5, 2), probe_at(3, 4, 0))
   dash: List<Orders> = [[:down, :wait, :wait], all_wait, [:up, :wait, :wait]]
   expect coast(start, 10).credits() == "skua silica 4 10"
   expect play(coast(start, 5), dash).credits() == "petrel silica 5 8"

@@ -1,12 +1,6 @@
-import ./fixtures { bystander, coast, crowded, eruption, play, probe_at }
+import ./fixtures { alone, coast, crowded, eruption, fly, probe_at, without_rivals }
 import ./forecast { Courses }
 import ./orbit { Fuel }
-
-fn alone(probe: Probe, take eruptions: List<Eruption>) -> Game {
-  Game.new(0, [probe, bystander(), bystander()], eruptions)
-}
-
-fn fly(start: Game, moves: [Move]) -> Game { play(start, moves.map(move => [move, :wait, :wait])) }
 
 fn search_all(start: Game, turns: Size) -> List<Flight> {
   Mission { team: :petrel, eruptions: start.eruptions }.search(start, turns)
@@ -38,8 +32,7 @@ test "a search only keeps flights that beat the competition" {
 }
 
 test "the game credits each flight with just the reports that the search promised" {
-  dealt = Game.from_seed(each(0..4))
-  start = Game.new(dealt.moon, [dealt.probes[0], bystander(), bystander()], dealt.eruptions)
+  start = without_rivals(Game.from_seed(each(0..4)))
   flights = search_all(start, 16)
   expect flights.size > 0
   for flight in flights {

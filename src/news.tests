@@ -1,23 +1,24 @@
 import ./fixtures { coast, eruption, probe_at }
 
-fn race() -> Game {
+// Skua meets the plume on turn 4, Petrel on turn 5 and Fulmar on turn 6.
+fn three_flybys() -> Game {
   probes = [probe_at(3, 5, 0), probe_at(3, 4, 0), probe_at(2, 18, 0)]
   Game.new(0, probes, [eruption(:silica, :outer, 1, 9), eruption(:salt, :outer, 5, 5)])
 }
 
 test "the news tells of samples, firsts and who was beaten" {
-  expect lines(coast(race(), 3)).is_empty()
-  expect lines(coast(race(), 5))
+  expect lines(coast(three_flybys(), 3)).is_empty()
+  expect lines(coast(three_flybys(), 5))
     == ["  Turn 5: Petrel crosses the outer plume and collects silica and salt."]
-  expect lines(coast(race(), 10)) == [
+  expect lines(coast(three_flybys(), 10)) == [
     "  Turn 10: Petrel is FIRST to report salt (+2).",
     "  Turn 10: Skua is FIRST to report silica (+3), ahead of Petrel.",
   ]
 }
 
 test "a rival's empty flyby is an event, but isn't told" {
-  expect events(coast(race(), 6)) == [:flyby(:fulmar, :inner, [])]
-  expect lines(coast(race(), 6)).is_empty()
+  expect events(coast(three_flybys(), 6)) == [:flyby(:fulmar, :inner, [])]
+  expect lines(coast(three_flybys(), 6)).is_empty()
 }
 
 test "a rival's change of orbit is told, and the player's own isn't" {
@@ -31,12 +32,12 @@ test "a turn is final for all who spent fuel on it, or else for all who scored" 
   start = Game.from_seed(1)
   expect why_final(start, start.next([:up, :down, :up]))
     == "Turn 1 is final: Petrel, Skua and Fulmar spent fuel."
-  expect why_final(coast(race(), 9), coast(race(), 10))
+  expect why_final(coast(three_flybys(), 9), coast(three_flybys(), 10))
     == "Turn 10 is final: Petrel and Skua scored."
 
   // Fulmar burns as the other two score.
-  probes = [race().probes[0], race().probes[1], probe_at(1, 0, 1)]
-  before = coast(Game.new(0, probes, race().eruptions), 9)
+  probes = [three_flybys().probes[0], three_flybys().probes[1], probe_at(1, 0, 1)]
+  before = coast(Game.new(0, probes, three_flybys().eruptions), 9)
   after = before.next([:wait, :wait, :up])
   expect after.record.firsts.size == 2
   expect why_final(before, after) == "Turn 10 is final: Fulmar spent fuel."

@@ -1,4 +1,4 @@
-import ./fixtures { bystander, coast, eruption, probe_at }
+import ./fixtures { alone, bystander, coast, eruption, probe_at }
 import ./orbit { Fuel }
 import ./record { Sample }
 
@@ -37,8 +37,7 @@ test "a rival plans many turns ahead, and spends its last fuel on the better pri
 
 test "the rivals expect the player to coast, or to make the cheapest report of what's on board" {
   // Petrel collects on turn 3, on a track that has no window.
-  probes = [probe_at(2, 21, 4), bystander(), bystander()]
-  start = Game.new(0, probes, [eruption(:salt, :inner, 3, 3)])
+  start = alone(probe_at(2, 21, 4), [eruption(:salt, :inner, 3, 3)])
   expect likely_moves(start) == List.filled(48, Move.wait)
   expect likely_moves(coast(start, 3)) == [:wait, :wait, :wait, :up, :wait]
 }

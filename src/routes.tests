@@ -1,20 +1,18 @@
 import random
 import ./contest { Contest }
-import ./fixtures { bystander, coast, eruption, probe_at }
+import ./fixtures { alone, bystander, coast, eruption, fly, no_plans, probe_at, without_rivals }
 import ./navigator { Mission }
 import ./orbit { Fuel, Probe }
 import ./plume { Eruption, Side, last_turn }
 import ./record { First, Sample }
 
-const no_plans: Courses = [[], [], []]
-
-fn alone(fuel: Fuel) -> Game {
+fn silica_then_salt(fuel: Fuel) -> Game {
   eruptions = [eruption(:silica, :outer, 5, 5), eruption(:salt, :inner, 7, 9)]
-  Game.new(0, [probe_at(3, 5, fuel), bystander(), bystander()], eruptions)
+  alone(probe_at(3, 5, fuel), eruptions)
 }
 
 test "more fuel buys an earlier report" {
-  expect lines(alone(8), no_plans, [:silica]) == [
+  expect lines(silica_then_salt(8), no_plans, [:silica]) == [
     "Routes to silica, if the rivals keep to their plans",
     "  Fuel  Collect  Report  Race   Moves to type",
     "     0        5      10  first  wait 10",
@@ -23,7 +21,7 @@ test "more fuel buys an earlier report" {
 }
 
 test "a route can serve several discoveries" {
-  expect lines(alone(2), no_plans, [:silica, :salt]) == [
+  expect lines(silica_then_salt(2), no_plans, [:silica, :salt]) == [
     "Routes to silica and salt, if the rivals keep to their plans",
     "  Fuel  Collect  Report  Race   Moves to type",
     "     2     5, 7    9, 9  first  wait 6 down up wait",
@@ -32,13 +30,13 @@ test "a route can serve several discoveries" {
 
 test "a route gives each discovery's own turns" {
   eruptions = [eruption(:silica, :outer, 5, 5), eruption(:salt, :outer, 29, 29)]
-  start = Game.new(0, [probe_at(3, 5, 0), bystander(), bystander()], eruptions)
+  start = alone(probe_at(3, 5, 0), eruptions)
   expect lines(start, no_plans, [:silica, :salt])[2..]
     == ["     0    5, 29  10, 34  first  wait 34"]
 }
 
 test "a route's turns are in the order that its heading names the discoveries" {
-  expect lines(alone(2), no_plans, [:salt, :silica]) == [
+  expect lines(silica_then_salt(2), no_plans, [:salt, :silica]) == [
     "Routes to salt and silica, if the rivals keep to their plans",
     "  Fuel  Collect  Report  Race   Moves to type",
     "     2     7, 5    9, 9  first  wait 6 down up wait",
@@ -96,10 +94,11 @@ test "of several equally good flights, the same one is always shown" {
 }
 
 test "there's no route to what's out of reach or already reported" {
-  expect lines(alone(1), no_plans, [:salt])
+  expect lines(silica_then_salt(1), no_plans, [:salt])
     == ["No route can report salt with the fuel and time that's left."]
-  expect lines(coast(alone(2), 10), no_plans, [:silica]) == ["Too late: silica has been reported."]
-  expect lines(coast(alone(2), 10), no_plans, [:salt, :silica])
+  expect lines(coast(silica_then_salt(2), 10), no_plans, [:silica])
+    == ["Too late: silica has been reported."]
+  expect lines(coast(silica_then_salt(2), 10), no_plans, [:salt, :silica])
     == ["Too late: silica has been reported."]
 }
 
@@ -193,24 +192,24 @@ fn offered_outcomes(start: Game, plans: Courses, wanted: [Discovery]) -> List<Ou
 }
 
 // A deal with the rivals out of the way, and only this eruption of it and the next.
-fn solo(seed: Int, index: Size) -> Game {
+fn two_eruptions(seed: Int, index: Size) -> Game {
   dealt = Game.from_seed(seed)
-  Game.new(dealt.moon, [dealt.probes[0], bystander(), bystander()], dealt.eruptions[index..][..2])
+  alone(dealt.probe(:petrel), dealt.eruptions[index..][..2], dealt.moon)
 }
 
 test "no way to a discovery is cheaper, quicker or sampled sooner than the routes" {
   seed = each(0..18)
-  start = solo(seed, seed % 9)
+  start = two_eruptions(seed, seed % 9)
   wanted = [start.eruptions[0].discovery]
   expect offered_outcomes(start, no_plans, wanted) == unbeaten_outcomes(start, no_plans, wanted)
 }
 
-test "the same goes in mid-game, with one sample on board and another to collect" {
-  dealt = solo(each(0..4), each(1, 6))
+test "with one sample on board and another to collect, no way is better than the routes" {
+  dealt = two_eruptions(each(0..4), each(1, 6))
   (held, next) = (dealt.eruptions[0].discovery, dealt.eruptions[1].discovery)
   route = navigator.unopposed(dealt, [held])[0]
   moves = route.moves[..route.reports[0].sample.turn]
-  start = fixtures.play(dealt, moves.map(move => [move, :wait, :wait]))
+  start = fly(dealt, moves)
   expect start.record.has_sample(:petrel, held) and not start.record.is_credited(held)
 
   wanted: List<Discovery> = each([held], [next], [held, next])
@@ -282,7 +281,7 @@ fn fly_row(start: Game, plans: Courses, row: [Text]) -> Game {
 test "typing a route burns its fuel, and brings each named discovery on its stated turns" {
   var checked = 0
   for seed in 0..18 {
-    start = solo(seed, seed % 9)
+    start = two_eruptions(seed, seed % 9)
     both = start.eruptions.map(eruption => eruption.discovery)
     for wanted in [both, both.reversed()] {
       for row in printed_rows(start, no_plans, wanted) {
@@ -305,7 +304,7 @@ test "typing a route burns its fuel, and brings each named discovery on its stat
 // collect and report them all. It tries every sequence of moves in two copies of the real game: one
 // where the rivals fly their plans, and one without them, which tells when a flight is complete.
 fn least_fuel_by_wins(start: Game, plans: Courses) -> Map<Int, Int> {
-  empty = Game.new(start.moon, [start.probes[0], bystander(), bystander()], start.eruptions)
+  empty = without_rivals(start)
   var least = Map<Int, Int>(), pairs: List<(Game, Game)> = [(empty, start)]
   for step in 0..last_turn {
     var following = List<(Game, Game)>(), seen = Set<(Probe, List<Sample>, List<First>)>()

@@ -1,36 +1,34 @@
 import random
-import ./fixtures { bystander, eruption, probe_at }
+import ./fixtures { alone, bystander, eruption, probe_at, silica_race, without_rivals }
 
-fn alone(fuel: orbit.Fuel) -> Session {
-  probes = [probe_at(3, 4, fuel), bystander(), bystander()]
-  Session.new(Game.new(0, probes, [eruption(:silica, :outer, 1, 9)]))
+fn near_silica(fuel: orbit.Fuel) -> Session {
+  Session.new(alone(probe_at(3, 4, fuel), [eruption(:silica, :outer, 1, 9)]))
 }
 
 // Petrel collects silica on turn 4 and Skua on turn 5. Skua then plans a dash for the window.
 fn after_both_flybys() -> Session {
-  probes = [probe_at(3, 4, 4), probe_at(3, 5, 2), bystander()]
-  var session = Session.new(Game.new(0, probes, [eruption(:silica, :outer, 1, 9)]))
+  var session = Session.new(silica_race(probe_at(3, 4, 4), probe_at(3, 5, 2)))
   _ = session.respond("wait 5")
   session
 }
 
 test "a line that can't be flown to its end changes nothing" {
-  var session = alone(2)
+  var session = near_silica(2)
   expect session.respond("down wait up up") == ["You haven't enough fuel for that."]
   expect session.respond("forecast down up up") == ["You haven't enough fuel for that."]
   expect session.respond("plans down up up") == ["You haven't enough fuel for that."]
   expect session.respond("wait up dwon") == ["That isn't a command. Type help for the list."]
   expect session.respond("wait 0") == ["A wait can be from 1 to 48 turns."]
-  expect session == alone(2)
+  expect session == near_silica(2)
 
-  session = alone(8)
+  session = near_silica(8)
   expect session.respond("up up") == ["That would take you above track 4."]
   expect session.respond("down down down") == ["That would take you below track 1."]
-  expect session == alone(8)
+  expect session == near_silica(8)
 }
 
 test "looking takes no turn" {
-  var session = alone(2)
+  var session = near_silica(2)
   expect not session.respond(
     each(
       "",
@@ -45,11 +43,11 @@ test "looking takes no turn" {
       "advise",
     )
   ).is_empty()
-  expect session == alone(2)
+  expect session == near_silica(2)
 }
 
 test "the game ends with the last credit, even partway through a line" {
-  var session = alone(0)
+  var session = near_silica(0)
   lines = session.respond("wait 30")
   expect lines[0] == "  Turn 4: Petrel crosses the outer plume and collects silica."
   expect lines[1] == "  Turn 10: Petrel is FIRST to report silica (+3)."
@@ -82,8 +80,7 @@ test "of two teams that end with the most points, the one with more fuel wins" {
 }
 
 test "a rival with fuel beats a player who only coasts" {
-  probes = [probe_at(3, 4, 0), probe_at(3, 5, 2), bystander()]
-  var session = Session.new(Game.new(0, probes, [eruption(:silica, :outer, 1, 9)]))
+  var session = Session.new(silica_race(probe_at(3, 4, 0), probe_at(3, 5, 2)))
   expect session.respond("wait 30").last() == "Skua wins with 3 points."
 }
 
@@ -170,9 +167,7 @@ test "a forecast of some moves is the news that flying them brings" (
   seed: u16,
   wishes: List<Move>,
 ) {
-  dealt = Game.from_seed(seed)
-  start = Game.new(dealt.moon, [dealt.probes[0], bystander(), bystander()], dealt.eruptions)
-  var session = Session.new(start), moves: List<Move> = [:down]
+  var session = Session.new(without_rivals(Game.from_seed(seed))), moves: List<Move> = [:down]
   for wish in wishes.first_items(plume.last_turn) {
     moves.push(if session.refusal(moves + [wish]) is none { wish } else { :wait })
   }
@@ -792,7 +787,7 @@ test "a rival's sample is taken back too, and collected again" {
 }
 
 test "undo never gives the player's fuel back" {
-  var session = alone(2)
+  var session = near_silica(2)
   _ = session.respond("wait {each("down", "up")} wait")
   session.expect_undo(3)
   session.expect_final("Turn 2 is final: Petrel spent fuel.")
@@ -895,8 +890,7 @@ fn finality(lines: [Text], turn: Int, move: Move) -> Text? {
 }
 
 test "undo can go all the way back from the last turn" {
-  probes = [bystander(), bystander(), bystander()]
-  start = Session.new(Game.new(0, probes, [eruption(:silica, :outer, 1, 9)]))
+  start = Session.new(alone(bystander(), [eruption(:silica, :outer, 1, 9)]))
   var session = copy start
   _ = session.respond("wait 47")
   for turn in reverse 1..48 { session.expect_undo(turn) }
@@ -905,6 +899,6 @@ test "undo can go all the way back from the last turn" {
 }
 
 test "any line gets an answer" (line: Text) {
-  var session = alone(2)
+  var session = near_silica(2)
   expect not session.respond(line).is_empty()
 }

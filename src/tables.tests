@@ -1,6 +1,7 @@
-import ./fixtures { bystander, coast, eruption, probe_at }
+import ./fixtures { alone, bystander, coast, eruption, probe_at }
 
-fn race() -> Game {
+// Skua wins silica on turn 10, and nobody goes after phosphate.
+fn lost_silica() -> Game {
   Game.new(
     0,
     [probe_at(3, 5, 2), probe_at(3, 4, 0), bystander()],
@@ -9,8 +10,8 @@ fn race() -> Game {
 }
 
 test "the teams' table shows only samples that could still score" {
-  expect teams(coast(race(), 5))[1] == "  Petrel (you)       0     2  silica"
-  expect teams(coast(race(), 10)) == [
+  expect teams(coast(lost_silica(), 5))[1] == "  Petrel (you)       0     2  silica"
+  expect teams(coast(lost_silica(), 10)) == [
     "  Probe         Points  Fuel  Carrying",
     "  Petrel (you)       0     2  -",
     "  Skua               3     0  -",
@@ -19,19 +20,19 @@ test "the teams' table shows only samples that could still score" {
 }
 
 test "the spray lists what can still be collected" {
-  expect spray(coast(race(), 1), 5) == [
+  expect spray(coast(lost_silica(), 1), 5) == [
     "  Discovery  Points  Where    Turns",
     "  silica          3  track 3  1-9    erupting now",
     "  phosphate       6  track 2  12-16",
   ]
-  expect spray(race(), 1).size == 2
-  expect spray(coast(race(), 15), 5).size == 2
-  expect spray(coast(race(), 16), 5) == ["  There's nothing more to collect."]
+  expect spray(lost_silica(), 1).size == 2
+  expect spray(coast(lost_silica(), 15), 5).size == 2
+  expect spray(coast(lost_silica(), 16), 5) == ["  There's nothing more to collect."]
 }
 
 test "the record names each first" {
-  expect firsts(race()) == ["Record of firsts: nothing has been reported."]
-  expect firsts(coast(race(), 10)) == [
+  expect firsts(lost_silica()) == ["Record of firsts: nothing has been reported."]
+  expect firsts(coast(lost_silica(), 10)) == [
     "Record of firsts",
     "  Turn  Probe  Discovery  Points  What it shows",
     "    10  Skua   silica          3  there are hot vents on the sea floor",
@@ -39,8 +40,8 @@ test "the record names each first" {
 }
 
 test "the verdict goes by points, and then by fuel" {
-  expect verdict(coast(race(), 10)) == "Skua wins with 3 points."
-  expect verdict(race()) == "You win with 0 points and the most fuel left."
+  expect verdict(coast(lost_silica(), 10)) == "Skua wins with 3 points."
+  expect verdict(lost_silica()) == "You win with 0 points and the most fuel left."
   expect verdict(Game.from_seed(1)) == "Petrel, Skua and Fulmar tie with 0 points."
 }
 
@@ -56,7 +57,7 @@ test "the verdict tells a tie between two from a win on fuel" {
 
 test "all of a probe's cargo is shown, and a credited discovery leaves the spray at once" {
   eruptions = [eruption(:silica, :outer, 1, 20), eruption(:salt, :outer, 1, 20)]
-  start = Game.new(0, [probe_at(3, 5, 0), bystander(), bystander()], eruptions)
+  start = alone(probe_at(3, 5, 0), eruptions)
   expect teams(coast(start, 9))[1] == "  Petrel (you)       0     0  silica, salt"
   expect spray(coast(start, 9), 5).size == 3
   expect spray(coast(start, 10), 5) == ["  There's nothing more to collect."]
