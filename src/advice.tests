@@ -1,6 +1,7 @@
 import ./contest { Contest }
 import ./fixtures { alone, bystander, coast, crowded, eruption, no_plans, probe_at }
 import ./orbit { Probe }
+import ./printed { advice_rows }
 
 fn opening_advice(seed: Int) -> List<Text> {
   start = Game.from_seed(seed)
@@ -22,7 +23,7 @@ test "each row has its fuel, points, turn and firsts, and then its moves" {
 test "coasting has a row if it scores, and an amount of fuel that adds nothing has none" {
   told = opening_advice(4)
   expect told[1..3] == ["  0 fuel, +2 by turn 23: soda", "    wait 23"]
-  expect told.filter(line => line.contains(" fuel, ")).map(line => "{line.cut(':').0}") == [
+  expect advice_rows(told).map(row => row.gain) == [
     "  0 fuel, +2 by turn 23",
     "  2 fuel, +4 by turn 13",
     "  3 fuel, +6 by turn 23",

@@ -4,6 +4,7 @@ import ./fixtures { alone, bystander, coast, eruption, fly, no_plans, probe_at, 
 import ./navigator { Mission }
 import ./orbit { Fuel, Probe }
 import ./plume { Eruption, Side, last_turn }
+import ./printed { RouteRow, moves_in, route_rows }
 import ./record { First, Sample }
 
 fn silica_then_salt(fuel: Fuel) -> Game {
@@ -68,8 +69,8 @@ test "a dearer route is offered if its earlier sample would win a dead heat" {
 test "a slower route is offered if it wins a race that the quicker ones lose" {
   // Methane has to be reported on turn 8, before salt is even collected.
   start = Game.from_seed(2)
-  rows = printed_rows(start, Contest.new(start).plans, [:methane, :salt])
-  expect rows.filter(row => row[3] == "first").map(row => row[0]).first() == "4"
+  rows = route_rows(lines(start, Contest.new(start).plans, [:methane, :salt]))
+  expect rows.filter(row => row.race == "first").map(row => row.fuel).first() == 4
 }
 
 test "the routes in the README are the ones that are offered" {
@@ -83,7 +84,7 @@ test "the routes in the README are the ones that are offered" {
 
 fn opening_moves(seed: Int, discovery: Discovery) -> List<Text> {
   start = Game.from_seed(seed)
-  printed_rows(start, Contest.new(start).plans, [discovery]).map(row => row[4])
+  route_rows(lines(start, Contest.new(start).plans, [discovery])).map(row => row.moves)
 }
 
 test "of several equally good flights, the same one is always shown" {
@@ -263,18 +264,9 @@ test "against rivals, the routes are the best of every legal flight, dead heats 
   }
 }
 
-// The cells of each row of the table that `route` prints.
-fn printed_rows(start: Game, plans: Courses, wanted: [Discovery]) -> List<List<Text>> {
-  lines(start, plans, wanted)
-    .filter(line => line.starts_with("   "))
-    .map(
-      line => line.split_text("  ").filter(cell => not cell.is_blank()).map(cell => "{cell.trim()}")
-    )
-}
-
 // Types a row's moves, and plays on to the end of the game.
-fn fly_row(start: Game, plans: Courses, row: [Text]) -> Game {
-  :fly(moves) = command.parse(row[4]) else panic("a route is a line of moves")
+fn fly_row(start: Game, plans: Courses, row: RouteRow) -> Game {
+  moves = moves_in(row.moves)
   forecast.future(start, [moves, plans[1], plans[2]]).last() else panic("a future is never empty")
 }
 
@@ -284,14 +276,14 @@ test "typing a route burns its fuel, and brings each named discovery on its stat
     start = two_eruptions(seed, seed % 9)
     both = start.eruptions.map(eruption => eruption.discovery)
     for wanted in [both, both.reversed()] {
-      for row in printed_rows(start, no_plans, wanted) {
+      for row in route_rows(lines(start, no_plans, wanted)) {
         end = fly_row(start, no_plans, row)
         firsts = wanted.flat_map(
           discovery => end.record.firsts.filter(first => first.sample.discovery == discovery)
         )
-        expect row[0] == "{start.probe(:petrel).fuel - end.probe(:petrel).fuel}"
-        expect row[1] == "{firsts[0].sample.turn}, {firsts[1].sample.turn}"
-        expect row[2] == "{firsts[0].reported}, {firsts[1].reported}"
+        expect row.fuel == start.probe(:petrel).fuel - end.probe(:petrel).fuel
+        expect row.collect == "{firsts[0].sample.turn}, {firsts[1].sample.turn}"
+        expect row.report == "{firsts[0].reported}, {firsts[1].reported}"
         checked += 1
       }
     }
@@ -352,15 +344,16 @@ test "no flight wins as many races as a route does for less fuel, or wins more t
     wanted = start.eruptions.map(eruption => eruption.discovery)
 
     var offered = Map<Int, Int>()
-    for row in printed_rows(start, plans, wanted) {
+    for row in route_rows(lines(start, plans, wanted)) {
       wins = fly_row(start, plans, row).record.firsts.count(first => first.sample.team == :petrel)
-      expect (row[3] == "first") == (wins == wanted.size) and (row[3] == "beaten") == (wins == 0)
+      expect (row.race == "first") == (wins == wanted.size)
+        and (row.race == "beaten") == (wins == 0)
       if 0 < wins < wanted.size {
-        expect row[3] == "{wins} of {wanted.size}"
+        expect row.race == "{wins} of {wanted.size}"
         contested += 1
       }
 
-      note_fuel(edit offered, wins, row[0].to_int() else panic("fuel is a number"))
+      note_fuel(edit offered, wins, row.fuel)
     }
 
     expect (seed, offered) == (seed, least_fuel_by_wins(start, plans))

@@ -1,5 +1,8 @@
 import random
 import ./fixtures { alone, bystander, eruption, probe_at, silica_race, without_rivals }
+import ./printed {
+  RouteRow, advice_rows, alerts, firsts_of, headlines, route_rows, told_firsts, turn_news,
+}
 
 fn near_silica(fuel: orbit.Fuel) -> Session {
   Session.new(alone(probe_at(3, 4, fuel), [eruption(:silica, :outer, 1, 9)]))
@@ -174,10 +177,8 @@ test "a forecast of some moves is the news that flying them brings" (
 
   typed = command.spell(moves)
   foretold = session.respond("forecast {typed}")
-  expect foretold[1..] == session.respond("{typed} wait 48").filter(line => is_news(line))
+  expect foretold[1..] == turn_news(session.respond("{typed} wait 48"))
 }
-
-fn is_news(line: Str) -> Bool { line.starts_with("  Turn ") and line.contains(":") }
 
 // This is the game of the README's example. Skua beats Petrel to ammonia, and then goes on.
 fn after_first_race() -> (Session, List<Text>) {
@@ -285,31 +286,19 @@ test "with nothing to be won, the advice says so" {
     == ["No flight adds points by turn 32, if the rivals keep to their plans."]
 }
 
-// The turn, the name and the points of each first that these lines give the team, in their order.
-fn told_firsts(lines: [Text], team: Team) -> List<(Int, Text, Int)> {
-  lines.filter(line => line.contains(": {team.title} is FIRST")).map(line => {
-    words = line.words().list()
-    (number_in(words[1]), "{words[7]}", number_in(words[8]))
-  })
-}
-
-fn number_in(word: Str) -> Int {
-  word.trim_chars(ascii_set("(+):,.")).to_int() else panic("it should be a number")
-}
-
 test "plans, given a row's moves, shows just that row's firsts and points by its turn" {
   set_time_limit(120s)
   var checked = 0
   for seed in 0..12 {
     var session = Session.new(Game.from_seed(seed))
     for move in [Move.down] + List.filled(seed * 2, Move.wait) { session.contest.play(move) }
-    for row in session.respond("advise")[1..].chunks(2) {
-      :fly(moves) = command.parse(row[1]) else panic("a row has a line of moves")
+    for row in advice_rows(session.respond("advise")) {
+      moves = printed.moves_in(row.moves)
       turn = session.contest.state.turn + moves.size
-      won = told_firsts(session.respond("plans {row[1]}"), :petrel).filter(told => told.0 <= turn)
+      won = firsts_of(session.respond("plans {row.moves}"), :petrel).filter(told => told.0 <= turn)
       names = news.listed(won.map(told => told.1[..]))
       points = won.sum(told => told.2)
-      expect row[0] == "  {orbit.fuel_for(moves)} fuel, +{points} by turn {turn}: {names}"
+      expect row.summary == "  {orbit.fuel_for(moves)} fuel, +{points} by turn {turn}: {names}"
       checked += 1
     }
   }
@@ -326,11 +315,6 @@ test "a warning follows the turn's news, and comes before the board" {
       No route wins if the rivals keep to their plans.
     {session.respond("board").join("\n")}
     """)
-}
-
-fn alerts(lines: [Text]) -> List<Text> {
-  starts = ["Warning", "  Winning route", "  No route wins", "Stopped"]
-  lines.filter(line => starts.any(start => line.starts_with(start)))
 }
 
 // Types the first line of a new game.
@@ -354,7 +338,7 @@ test "a warning stops the line, and go flies the rest" {
 
   advised = session.respond("advise")
   expect advised[0] == "Advice up to turn 31, if the rivals keep to their plans"
-  expect advised[1..].chunks(2).map(row => "{row[0].cut(':').0}")
+  expect advice_rows(advised).map(row => row.gain)
     == ["  2 fuel, +4 by turn 27", "  4 fuel, +6 by turn 27", "  6 fuel, +7 by turn 19"]
 
   resumed = session.respond("go")
@@ -384,7 +368,7 @@ test "flying the winning route discards the held moves" {
 
   var session = stopped
   flown = session.respond("wait 3 down wait up up")
-  expect alerts(flown).is_empty() and told_firsts(flown, :petrel) == [(9, "phosphate", 6)]
+  expect alerts(flown).is_empty() and firsts_of(flown, :petrel) == [(9, "phosphate", 6)]
   expect session.contest.state.turn == 9 and session.contest.state.probe(:petrel).fuel == 4
   expect session.respond("go") == ["No moves are waiting."]
 }
@@ -395,7 +379,7 @@ test "two warnings on one turn stop the line once" {
   expect stopped.contest.state.turn == 7
 
   var session = stopped
-  expect told_firsts(session.respond("down up up"), :petrel) == [(10, "silica", 3), (10, "salt", 2)]
+  expect firsts_of(session.respond("down up up"), :petrel) == [(10, "silica", 3), (10, "salt", 2)]
 }
 
 test "a silent slip doesn't stop the line" {
@@ -434,28 +418,33 @@ test "a row that's followed can be stopped by a warning" {
   expect stop == "Stopped. Type go to fly the rest: wait 22"
 }
 
-// The fuel, the turns and the race of each row that `route` prints. The moves of a row that's
-// marked "first" have to win every race.
-fn Session.routes_shown(edit self, names: Str) -> List<Text> {
-  @respond("route {names}")[2..].map(row => {
-    cells = row.split_text("  ").filter(cell => not cell.is_blank()).map(cell => cell.trim())
-    won = told_firsts(@respond("plans {cells[4]}"), :petrel)
-    expect (cells[3] == "first") == names.words().all(name => won.any(first => first.1 == name))
-    cells[..4].join(" | ")
-  })
+// The rows that `route` prints. One is marked "first" just if `plans` has its moves win every race.
+fn Session.checked_routes(edit self, names: Str) -> List<RouteRow> {
+  rows = route_rows(@respond("route {names}"))
+  for row in rows {
+    won = firsts_of(@respond("plans {row.moves}"), :petrel)
+    expect (row.race == "first") == names.words().all(name => won.any(first => first.1 == name))
+  }
+
+  rows
+}
+
+fn without_moves(rows: [RouteRow]) -> List<Text> {
+  rows.map(row => "{row.fuel} | {row.collect} | {row.report} | {row.race}")
 }
 
 test "route shows a win by a dead heat, in place of a loss for the same fuel" {
   var session = opening(340, "wait 7").0
-  expect session.routes_shown("phosphate") == ["2 | 23 | 27 | first"]
+  expect without_moves(session.checked_routes("phosphate")) == ["2 | 23 | 27 | first"]
 
   session = Session.new(Game.from_seed(36))
-  expect session.routes_shown("salt") == ["2 | 42 | 43 | first", "4 | 40 | 43 | first"]
+  expect without_moves(session.checked_routes("salt"))
+    == ["2 | 42 | 43 | first", "4 | 40 | 43 | first"]
 }
 
 test "route shows a dearer way to win a dead heat for one of several names" {
   var session = opening(242, "down wait 3").0
-  expect session.routes_shown("silica ammonia") == [
+  expect without_moves(session.checked_routes("silica ammonia")) == [
     "1 | 23, 23 | 24, 24 | 1 of 2",
     "3 | 23, 19 | 24, 24 | 1 of 2",
     "5 | 23, 19 | 24, 24 | first",
@@ -470,15 +459,13 @@ test "a warning gives a route that wins only by a dead heat" {
   expect told[1].starts_with("  Winning route, for 5 fuel: ")
   expect told[1] == session.winning_route("ammonia")
 
-  rows = session.routes_shown("ammonia").map(row => row.split_text(" | ").map(cell => "{cell}"))
-  expect rows.map(row => "{row[0]} {row[3]}") == ["1 beaten", "3 beaten", "5 first"]
+  rows = session.checked_routes("ammonia")
+  expect rows.map(row => "{row.fuel} {row.race}") == ["1 beaten", "3 beaten", "5 first"]
 }
 
 const ammonia_warning = "Warning: Skua now plans to report ammonia on turn 20."
 
 fn Session.held_moves(self) -> List<Move> { @held?.unflown else [] }
-
-fn headlines(lines: [Text]) -> List<Text> { lines.filter(line => line.starts_with("Warning")) }
 
 test "after go, a line doesn't repeat a warning, even after a look or a refusal" {
   (stopped, told) = opening(276, "follow 2")
@@ -487,7 +474,7 @@ test "after go, a line doesn't repeat a warning, even after a look or a refusal"
   var session = stopped
   for line in ["plans", "undo", "u", "up up up", "follow 9"] { _ = session.respond(line) }
   resumed = session.respond("go")
-  expect alerts(resumed).is_empty() and told_firsts(resumed, :petrel).has((21, "phosphate", 6))
+  expect alerts(resumed).is_empty() and firsts_of(resumed, :petrel).has((21, "phosphate", 6))
 }
 
 test "retyping the held moves starts afresh" {
@@ -535,8 +522,8 @@ test "another report turn makes a new warning" {
   expect session.contest.state.turn == 7
 
   finished = session.respond("go")
-  expect told_firsts(finished, :petrel) == [(10, "silica", 3)]
-  expect told_firsts(finished, :skua) == [(10, "ammonia", 3)]
+  expect firsts_of(finished, :petrel) == [(10, "silica", 3)]
+  expect firsts_of(finished, :skua) == [(10, "ammonia", 3)]
   expect session.contest.state.turn == 10
 }
 
@@ -584,39 +571,22 @@ test "with no winning route, a warning says only what's known, since a rival may
 test "following a row is the same as typing its moves, even with others held" {
   set_time_limit(120s)
   start = opening(each(4, 7), each("board", "down wait 5 up wait 6")).0
-  rows = start.rows_shown()
+  var looking = copy start
+  rows = advice_rows(looking.respond("advise"))
   expect not rows.is_empty()
-  for (fuel, moves) in rows {
+  for row in rows {
     var followed = copy start, typed = copy start
-    expect followed.respond("follow {fuel}") == ["Flying: {moves}"] + typed.respond(moves)
+    expect followed.respond("follow {row.fuel}")
+      == ["Flying: {row.moves}"] + typed.respond(row.moves)
     expect followed == typed
   }
 }
 
-// The fuel and the moves of each row that `advise` prints.
-fn Session.rows_shown(self) -> List<(Text, Text)> {
-  var session = copy self
-  session.respond("advise")[1..]
-    .chunks(2)
-    .map(row => ("{row[0].trim().cut(' ').0}", "{row[1].trim()}"))
-}
-
-// A first, as `plans` tells it.
-data Planned { turn: Int, team: Text, name: Text }
-
-fn Session.planned(edit self, moves: [Move]) -> List<Planned> {
-  @respond("plans {command.spell(moves)}").filter(line => line.contains("is FIRST")).map(line => {
-    words = line.words().list()
-    Planned { turn: number_in(words[1]), team: words[2], name: words[7] }
-  })
-}
-
+// The second line of a warning about this discovery, going by what `route` prints.
 fn Session.winning_route(edit self, name: Str) -> Text {
-  rows = @respond("route {name}")
-  row = rows.first_where(row => row.contains(" first "))
+  row = route_rows(@respond("route {name}")).first_where(row => row.race == "first")
     else return "  No route wins if the rivals keep to their plans."
-  words = row.words().list()
-  "  Winning route, for {words[0]} fuel: {words[4..].join(" ")}"
+  "  Winning route, for {row.fuel} fuel: {row.moves}"
 }
 
 // What a player could work out by typing the line one move at a time, and reading `plans`, the
@@ -631,14 +601,14 @@ fn Session.fly_by_hand(
   var told = List<Text>()
   for at, move in moves {
     rest = moves[at + 1..]
-    before = @planned(moves[at..])
+    before = told_firsts(@respond("plans {command.spell(moves[at..])}"))
     answer = @respond(move.name)
     if @is_finished() { return (told + answer, []) }
 
-    told.append(answer.filter(line => is_news(line)))
+    told.append(turn_news(answer))
     board = @respond("board")
     var is_warned = false
-    for now in @planned(rest) {
+    for now in told_firsts(@respond("plans {command.spell(rest)}")) {
       was = before.first_where(was => was.name == now.name) else continue
       is_on_board = board.any(line => line.contains("Petrel (you)") and line.contains(now.name))
       if was.team == "Petrel" and now.team != "Petrel" and (was.turn <= last or is_on_board) {
@@ -683,7 +653,7 @@ test "in whole games, lines and go print just what flying them by hand would sho
     (expected, rest) = by_hand.fly_by_hand(moves, edit noticed)
     expect session.respond(line) == expected
     expect session.contest == by_hand.contest and session.held_moves() == rest
-    warned += expected.count(told => told.starts_with("Warning"))
+    warned += headlines(expected).size
     left = rest
   }
 
@@ -698,16 +668,12 @@ fn Session.expect_undo(edit self, turn: Int) {
   expect @prompt().starts_with("Your move for turn {turn}?")
 }
 
-fn Session.expect_no_undo(edit self) {
+// Types `undo`, which has to be refused and change nothing. Only at the start is there no reason.
+fn Session.expect_refused_undo(edit self, reason: Str? = none) {
   before = copy self
-  expect @respond("undo") == ["No turn can be taken back."]
-  expect self == before
-}
-
-// Types `undo`, which has to be refused for this reason and change nothing.
-fn Session.expect_final(edit self, reason: Str) {
-  before = copy self
-  expect @respond("undo") == ["No turn can be taken back.", reason]
+  var expected: List<Text> = ["No turn can be taken back."]
+  if reason is some(why) { expected.push(why) }
+  expect @respond("undo") == expected
   expect self == before
 }
 
@@ -717,7 +683,7 @@ fn Session.carried_by(self, team: Team) -> List<plume.Discovery> {
 
 test "there's nothing to take back at the start" {
   var session = Session.new(Game.from_seed(7))
-  session.expect_no_undo()
+  session.expect_refused_undo()
   expect session.respond("undo 2") == ["That isn't a command. Type help for the list."]
   expect session.prompt().starts_with("Your move for turn 1?")
 }
@@ -736,7 +702,7 @@ test "undo takes back one turn of a wait that was too long" {
 
   told = session.respond("up wait 2")
   expect told.has("  Turn 14: Petrel crosses the outer plume and collects salt.")
-  expect told_firsts(told, :petrel).has((16, "salt", 2))
+  expect firsts_of(told, :petrel).has((16, "salt", 2))
 }
 
 test "undo goes back as far as the start, and the rivals' first plans" {
@@ -746,7 +712,7 @@ test "undo goes back as far as the start, and the rivals' first plans" {
     "Skua's plan, for 4 fuel: wait 2 down wait 6 up wait 4 down wait 3 up",
     "Fulmar's plan, for 2 fuel: wait 6 down wait 10 up wait",
   ]
-  session.expect_no_undo()
+  session.expect_refused_undo()
 }
 
 test "looks and refused lines make no difference to what's taken back" {
@@ -790,14 +756,14 @@ test "undo never gives the player's fuel back" {
   var session = near_silica(2)
   _ = session.respond("wait {each("down", "up")} wait")
   session.expect_undo(3)
-  session.expect_final("Turn 2 is final: Petrel spent fuel.")
+  session.expect_refused_undo("Turn 2 is final: Petrel spent fuel.")
 }
 
 test "undo never gives a rival's fuel back" {
   (seed, rival) = each((2, "Skua"), (32, "Fulmar"))
   var session = Session.new(Game.from_seed(seed))
   expect session.respond("wait").has("  Turn 1: {rival} drops to track 2.")
-  session.expect_final("Turn 1 is final: {rival} spent fuel.")
+  session.expect_refused_undo("Turn 1 is final: {rival} spent fuel.")
 }
 
 test "undo never takes back a credit, even if nobody spent fuel" {
@@ -806,32 +772,32 @@ test "undo never takes back a credit, even if nobody spent fuel" {
   probes[Int(team)] = probe_at(3, 4, 0)
   eruptions = [eruption(:silica, :outer, 1, 9), eruption(:salt, :inner, 30, 35)]
   var session = Session.new(Game.new(0, probes, eruptions))
-  expect told_firsts(session.respond("wait 11"), team) == [(10, "silica", 3)]
+  expect firsts_of(session.respond("wait 11"), team) == [(10, "silica", 3)]
   session.expect_undo(11)
-  session.expect_final("Turn 10 is final: {team.title} scored.")
+  session.expect_refused_undo("Turn 10 is final: {team.title} scored.")
 }
 
 test "a refused undo names the turn that's final, and who made it so" {
   var session = Session.new(Game.from_seed(2))
-  session.expect_no_undo()
+  session.expect_refused_undo()
   _ = session.respond("wait 5")
-  session.expect_final("Turn 5 is final: Skua spent fuel.")
+  session.expect_refused_undo("Turn 5 is final: Skua spent fuel.")
   _ = session.respond("wait 4")
-  session.expect_final("Turn 9 is final: Skua scored.")
+  session.expect_refused_undo("Turn 9 is final: Skua scored.")
 
   session = opening(7, "u w").0
   session.expect_undo(2)
-  session.expect_final("Turn 1 is final: Petrel and Skua spent fuel.")
+  session.expect_refused_undo("Turn 1 is final: Petrel and Skua spent fuel.")
 }
 
 test "a refused undo names all three probes if they all spent fuel" {
   var session = opening(1, "down").0
-  session.expect_final("Turn 1 is final: Petrel, Skua and Fulmar spent fuel.")
+  session.expect_refused_undo("Turn 1 is final: Petrel, Skua and Fulmar spent fuel.")
 }
 
 test "held moves outlast an undo that's refused" {
   var session = opening(7, "down wait 5 up wait 6").0
-  session.expect_final("Turn 7 is final: Petrel spent fuel.")
+  session.expect_refused_undo("Turn 7 is final: Petrel spent fuel.")
   expect session.respond("go") == after_first_race().1
 }
 
@@ -854,7 +820,7 @@ test "in whole games, flying too far and stepping back leaves no trace" {
     for _ in 0..rng.between(1, moves.size) {
       turn = start + moves.size
       if finality(told, turn, moves[moves.size - 1]) is some(reason) {
-        session.expect_final(reason)
+        session.expect_refused_undo(reason)
         refused += 1
         break
       }
@@ -894,7 +860,7 @@ test "undo can go all the way back from the last turn" {
   var session = copy start
   _ = session.respond("wait 47")
   for turn in reverse 1..48 { session.expect_undo(turn) }
-  session.expect_no_undo()
+  session.expect_refused_undo()
   expect session == start
 }
 

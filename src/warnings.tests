@@ -1,9 +1,10 @@
 import ./game { Game }
+import ./printed { moves_in }
 
 // Flies a line from the start of a deal, and returns the first turn that brings a warning, with
 // what's said.
 fn first_warnings(seed: Int, typed: Str) -> (Int, List<Text>)? {
-  :fly(moves) = command.parse(typed) else panic("it should be a line of moves")
+  moves = moves_in(typed)
   var contest = Contest.new(Game.from_seed(seed))
   for at, move in moves {
     before = copy contest
