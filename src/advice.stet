@@ -1,10 +1,11 @@
 // Mission control's advice: the most points that each amount of fuel can add.
 // search.stet says how this differs from the other two searches.
 import ./command
-import ./forecast { Courses }
+import ./forecast
 import ./game { Game }
 import ./news
 import ./orbit { Move, Place, Probe, fuel_for, full_tank }
+import ./plans { Plans }
 import ./plume { last_turn }
 import ./record { First, Sample }
 import ./search { Winners }
@@ -20,12 +21,12 @@ fn Row.points(self) -> Int { @firsts.sum(first => first.sample.discovery.points)
 
 // The player can fly the row, in at most 24 turns that the game still has. Its firsts are just
 // those that the future shown by `plans` gives Petrel by its last move.
-spec fn Row.is_true(self, state: Game, plans: Courses) -> Bool {
+spec fn Row.is_true(self, state: Game, plans: Plans) -> Bool {
   state.probe(:petrel).can_finish(@moves)
     and @moves.size <= min(24, 48 - state.turn)
     and every first: First {
       @firsts.has(first)
-        == (forecast.foretells(state, [@moves, plans[1], plans[2]], first)
+        == (forecast.foretells(state, @moves, plans, first)
           and first.sample.team == :petrel
           and first.reported <= state.turn + @moves.size)
     }
@@ -33,8 +34,8 @@ spec fn Row.is_true(self, state: Game, plans: Courses) -> Bool {
 
 // The best flight for each amount of fuel that adds more points than any smaller amount, from the
 // cheapest.
-pub fn rows(state: Game, plans: Courses) -> List<Row> {
-  proved require forecast.can_all_finish(state, plans)
+pub fn rows(state: Game, plans: Plans) -> List<Row> {
+  proved require plans.can_be_finished(state)
 
   claim every row in result { row.is_true(state, plans) }
 
@@ -57,10 +58,10 @@ pub fn rows(state: Game, plans: Courses) -> List<Row> {
 }
 
 // A row's firsts come from the forecast that `plans` prints, so the two can't disagree.
-fn weigh(state: Game, plans: Courses, moves: [Move]) -> Row {
-  proved require forecast.can_all_finish(state, plans) and state.probe(:petrel).can_finish(moves)
+fn weigh(state: Game, plans: Plans, moves: [Move]) -> Row {
+  proved require forecast.can_all_finish(state, moves, plans)
 
-  firsts = forecast.firsts(state, [moves, plans[1], plans[2]])
+  firsts = forecast.firsts(state, moves, plans)
     .filter(first => first.sample.team == :petrel and first.reported <= state.turn + moves.size)
   Row { moves, firsts }
 }
@@ -78,7 +79,7 @@ fn Playout.points(self) -> Int { @state.record.points(:petrel) }
 
 // Item N is the shortest playout with the most points for N fuel. If N fuel does no better than a
 // smaller amount, it may be a worse playout, or have no moves.
-fn best_by_fuel(start: Game, plans: Courses) -> List<Playout> {
+fn best_by_fuel(start: Game, plans: Plans) -> List<Playout> {
   claim every playout in result { start.probe(:petrel).can_finish(playout.moves) }
   claim every playout in result { playout.moves.size <= turns_to_weigh(start) }
 
@@ -90,7 +91,7 @@ fn best_by_fuel(start: Game, plans: Courses) -> List<Playout> {
     }
 
     frontier = search.best_in_each_situation(
-      play_every_move(frontier, forecast.orders_at(plans, step)),
+      play_every_move(frontier, plans, step),
       playout => playout.situation(),
       playout => -fuel_for(playout.moves),
     )
@@ -115,7 +116,7 @@ fn Playout.next(self, orders: game.Orders) -> Playout {
 }
 
 // Each playout with each move that the player could add, while the rivals make their planned ones.
-fn play_every_move(playouts: [Playout], planned: game.Orders) -> List<Playout> {
+fn play_every_move(playouts: [Playout], plans: Plans, step: Size) -> List<Playout> {
   claim every next in result {
     any playout in playouts { next.moves.size == playout.moves.size + 1 }
   }
@@ -129,7 +130,7 @@ fn play_every_move(playouts: [Playout], planned: game.Orders) -> List<Playout> {
   var longer = List<Playout>()
   for playout in playouts {
     for move in Move.all {
-      orders: game.Orders = [move, planned[1], planned[2]]
+      orders = plans.orders(step, move)
       if playout.state.allows(orders) { longer.push(playout.next(orders)) }
     }
   }
@@ -147,8 +148,8 @@ fn Playout.situation(self) -> ScoringSituation {
   ScoringSituation { place: @state.probe(:petrel).place, cargo, winners }
 }
 
-pub fn lines(state: Game, plans: Courses) -> List<Text> {
-  proved require forecast.can_all_finish(state, plans)
+pub fn lines(state: Game, plans: Plans) -> List<Text> {
+  proved require plans.can_be_finished(state)
 
   terms = "turn {state.turn + turns_to_weigh(state)}, if the rivals keep to their plans"
   offered = rows(state, plans)

@@ -1,6 +1,7 @@
 import ./contest { Contest }
-import ./fixtures { alone, bystander, coast, crowded, eruption, no_plans, probe_at }
+import ./fixtures { alone, bystander, coast, crowded, eruption, plans_in, probe_at }
 import ./orbit { Probe }
+import ./plans { no_plans }
 import ./printed { advice_rows }
 
 fn opening_advice(seed: Int) -> List<Text> {
@@ -70,13 +71,17 @@ data Offer { fuel: Int, points: Int, moves: Int }
 
 // Plays every sequence of up to 24 moves, and lists all that they bring. Two games are merged only
 // if they're exactly the same.
-fn every_offer(start: Game, plans: Courses) -> List<Offer> {
+fn every_offer(start: Game, plans: Plans) -> List<Offer> {
   var offers = Set<Offer>(), states: List<Game> = [start]
   for step in 0..24 {
     var following = List<Game>(), seen = Set<(Probe, List<Sample>, List<First>)>()
     for state in states {
       for move in Move.all {
-        orders: game.Orders = [move, plans[1].get(step) else :wait, plans[2].get(step) else :wait]
+        orders: game.Orders = [
+          move,
+          plans.skua.get(step) else :wait,
+          plans.fulmar.get(step) else :wait,
+        ]
         if not state.allows(orders) { continue }
         next = state.next(orders)
         key = (next.probe(:petrel), next.record.samples, next.record.firsts)
@@ -98,7 +103,7 @@ fn every_offer(start: Game, plans: Courses) -> List<Offer> {
   offers.keys()
 }
 
-fn unbeaten_offers(start: Game, plans: Courses) -> List<Offer> {
+fn unbeaten_offers(start: Game, plans: Plans) -> List<Offer> {
   offers = every_offer(start, plans)
   offers
     .filter(offer => offer.points > 0 and offers.all(other => not other.beats(offer)))
@@ -110,7 +115,7 @@ fn Offer.beats(self, other: Offer) -> Bool {
   @fuel == other.fuel and (@points, -@moves) > (other.points, -other.moves)
 }
 
-fn advised_offers(start: Game, plans: Courses) -> List<Offer> {
+fn advised_offers(start: Game, plans: Plans) -> List<Offer> {
   rows(start, plans)
     .map(row => Offer { fuel: row.fuel(), points: row.points(), moves: row.moves.size })
 }
@@ -123,5 +128,6 @@ test "at the start of a deal, the rows are those that trying every sequence of m
 
 test "in mid-game, with cargo and dead heats, the rows are those that trying every sequence finds" {
   (start, courses) = crowded(each(0..60))
-  expect advised_offers(start, courses) == unbeaten_offers(start, courses)
+  plans = plans_in(courses)
+  expect advised_offers(start, plans) == unbeaten_offers(start, plans)
 }

@@ -1,23 +1,22 @@
 // A game together with the plans that the computer teams are flying.
-import ./forecast { Courses }
 import ./game { Game }
 import ./navigator
 import ./orbit { Move, Probe, climb_of, fuel_for, rest_can_be_finished }
+import ./plans { Plans, no_plans }
 import ./plume { last_turn }
-import ./record { Team, rivals, team_count }
+import ./record { Rival, rivals }
 import ./rival
 
-// The player's entry in `plans` is always empty.
-pub type Contest { pub readonly state: Game, pub readonly plans: Courses }
+pub type Contest { pub readonly state: Game, pub readonly plans: Plans }
   // A rival always has the fuel to finish its plan.
-  claim every i in 0..team_count { fuel_for(@plans[i]) <= @state.probes[i].fuel }
+  claim every team: Rival { fuel_for(@plans.of(team)) <= @state.probe(team).fuel }
   // Nor would any of its moves be refused for another reason.
-  claim every i in 0..team_count { @state.probes[i].can_finish(@plans[i]) }
+  claim every team: Rival { @state.probe(team).can_finish(@plans.of(team)) }
   // And the game has enough turns left for it.
-  claim every i in 0..team_count { @plans[i].size <= last_turn - @state.turn }
+  claim every team: Rival { @plans.of(team).size <= last_turn - @state.turn }
 
 pub fn Contest.new(take state: Game) -> Contest {
-  var contest = Contest { state, plans: [[], [], []] }
+  var contest = Contest { state, plans: no_plans }
   contest.review_plans()
   contest
 }
@@ -27,13 +26,13 @@ pub fn Contest.play(edit self, move: Move) {
   proved require not @state.is_over() and @state.probe(:petrel).refusal(move) is none
 
   claim @state.probe(:petrel) == (old @state).probe(:petrel).after(move)
-  claim @state == (old @state).next(orders(old @plans, move))
+  claim @state == (old @state).next((old @plans).orders(0, move))
 
   // Each rival makes its plan's first move, and keeps the rest.
-  proof rest_can_be_finished(@state.probes[1], @plans[1])
-  proof rest_can_be_finished(@state.probes[2], @plans[2])
-  @state = @state.next(orders(@plans, move))
-  @plans = [[], after_first(@plans[1]), after_first(@plans[2])]
+  proof rest_can_be_finished(@state.probe(:skua), @plans.skua)
+  proof rest_can_be_finished(@state.probe(:fulmar), @plans.fulmar)
+  @state = @state.next(@plans.orders(0, move))
+  @plans = @plans.rest()
   @review_plans()
 }
 
@@ -41,7 +40,7 @@ pub fn Contest.play(edit self, move: Move) {
 pub fn Contest.after(self, move: Move) -> Contest {
   proved require not @state.is_over() and @state.probe(:petrel).refusal(move) is none
 
-  claim result.state == @state.next(orders(@plans, move))
+  claim result.state == @state.next(@plans.orders(0, move))
 
   var contest = copy self
   contest.play(move)
@@ -56,14 +55,6 @@ pub spec fn Contest.after_all(self, moves: [Move]) -> Contest? {
   before.after(last)
 }
 
-fn orders(plans: Courses, move: Move) -> game.Orders {
-  [move, plans[1].first() else :wait, plans[2].first() else :wait]
-}
-
-fn after_first(plan: [Move]) -> List<Move> {
-  if plan.is_empty() { [] } else { plan[1..] }
-}
-
 // Plans are public, so each rival knows the other's latest.
 fn Contest.review_plans(edit self) {
   claim @state == old @state
@@ -73,8 +64,8 @@ fn Contest.review_plans(edit self) {
   for team in rivals {
     var competition = rivals
       .filter(other => other != team)
-      .flat_map(other => navigator.planned_reports(@state, other, @plans[Int(other)]))
+      .flat_map(other => navigator.planned_reports(@state, other, @plans.of(other)))
     competition.extend(from_player)
-    @plans[Int(team)] = rival.choose_plan(@state, team, @plans[Int(team)], competition)
+    @plans.of(team) = rival.choose_plan(@state, team, @plans.of(team), competition)
   }
 }

@@ -1,5 +1,6 @@
 import ./fixtures { bystander, eruption, probe_at, silica_race }
 import ./plume { Discovery }
+import ./record { Team }
 
 test "a rival notices the player's sample, and races it to the window" {
   // Petrel collects a turn before Skua does, and coasts to the window on turn 10.
@@ -11,7 +12,7 @@ test "a rival notices the player's sample, and races it to the window" {
 test "two rivals don't both chase a discovery that only one can win" {
   probes = [bystander(), probe_at(3, 21, 2), probe_at(3, 20, 2)]
   contest = Contest.new(Game.new(0, probes, [eruption(:silica, :inner, 3, 4)]))
-  expect rivals.count(team => not contest.plans[Int(team)].is_empty()) == 1
+  expect rivals.count(team => not contest.plans.of(team).is_empty()) == 1
 }
 
 test "each rival races the other for a big prize, and only Skua for a small one" {
@@ -34,16 +35,16 @@ test "a rival keeps to the plan that it has shown, if another is only as good" {
     [:down, :wait, :wait, :wait, :wait, :wait, :up, :wait],
     [:wait, :down, :wait, :wait, :wait, :wait, :wait, :up],
   )
-  var contest = Contest { state: start, plans: [[], plan, []] }
+  var contest = Contest { state: start, plans: Plans { skua: plan, fulmar: [] } }
   contest.review_plans()
-  expect contest.plans[Int(Team.skua)] == plan
+  expect contest.plans.skua == plan
 }
 
 test "in a whole game, every plan can be flown to its end, and the rivals score" {
   var contest = Contest.new(Game.from_seed(each(0..3)))
   while not contest.state.is_over() {
     for team in rivals {
-      plan = contest.plans[Int(team)]
+      plan = contest.plans.of(team)
       expect contest.state.probe(team).course_refusal(plan) is none
       expect plan.size <= last_turn - contest.state.turn
     }

@@ -1,12 +1,12 @@
 // Small games for the other modules' tests.
+import arrays
 import random
-import ./forecast { Courses }
 import ./game { Game, Orders }
 import ./orbit { Fuel, Move, Place, Probe, Sector, Track }
+import ./plans { Plans, move_at }
 import ./plume { Discovery, Eruption, Side, Turn, last_turn }
 
 pub const all_wait: Orders = [:wait, :wait, :wait]
-pub const no_plans: Courses = [[], [], []]
 
 pub fn probe_at(track: Track, sector: Sector, fuel: Fuel) -> Probe {
   Probe { place: Place { track, sector }, fuel }
@@ -57,6 +57,15 @@ pub fn fly(start: Game, moves: [Move]) -> Game {
   play(start, moves.map(move => [move, :wait, :wait]))
 }
 
+// The moves that each team will make, in the order of Team.all.
+pub type Courses = [List<Move>; 3]
+
+pub fn orders_at(all: Courses, step: Size) -> Orders {
+  arrays.map(all, course => move_at(course, step))
+}
+
+pub fn plans_in(all: Courses) -> Plans { Plans { skua: all[1], fulmar: all[2] } }
+
 // A game that's under way, with random courses from there to its last turn. The probes start close
 // to the moon and to each other, so that many of these games have cargo, races and dead heats.
 pub fn crowded(seed: Int) -> (Game, Courses) {
@@ -70,7 +79,7 @@ pub fn crowded(seed: Int) -> (Game, Courses) {
   probes = [near(moon, edit rng), near(moon, edit rng), near(moon, edit rng)]
   var state = Game.new(moon, probes, eruptions)
   opening = courses(state, edit rng)
-  for step in 0..rng.below(12) { state = play(state, [forecast.orders_at(opening, step)]) }
+  for step in 0..rng.below(12) { state = play(state, [orders_at(opening, step)]) }
   onward = courses(state, edit rng)
   (state, onward)
 }

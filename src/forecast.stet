@@ -1,89 +1,81 @@
 // Looks ahead by playing the game's own turns on a copy, so that a forecast has no second set of
 // rules that could drift from the real ones.
-import ./game { Game, Orders }
+import ./game { Game }
 import ./news
 import ./orbit { Move, Probe }
-import ./record { First, team_count }
+import ./plans { Plans, move_at, no_plans }
+import ./record { First }
 
-// The moves that each team will make, in the order of Team.all. After its last, a probe coasts.
-pub type Courses = [List<Move>; team_count]
-
-pub fn orders_at(courses: Courses, step: Size) -> Orders {
-  claim every i in 0..team_count {
-    result[i] == if step < courses[i].size { courses[i][step] } else { :wait }
-  }
-
-  [
-    courses[0].get(step) else :wait,
-    courses[1].get(step) else :wait,
-    courses[2].get(step) else :wait,
-  ]
-}
-
-pub spec fn can_all_finish(state: Game, courses: Courses) -> Bool {
-  every i in 0..team_count { state.probes[i].can_finish(courses[i]) }
+pub spec fn can_all_finish(state: Game, moves: [Move], plans: Plans) -> Bool {
+  state.probe(:petrel).can_finish(moves) and plans.can_be_finished(state)
 }
 
 spec fn rest_of(course: [Move], step: Int) -> [Move] {
   if 0 <= step < course.size { course[step..] } else { [] }
 }
 
+// Every probe can make the moves that it has left after this many turns.
+spec fn can_all_finish_from(state: Game, moves: [Move], plans: Plans, step: Int) -> Bool {
+  state.probe(:petrel).can_finish(rest_of(moves, step))
+    and state.probe(:skua).can_finish(rest_of(plans.skua, step))
+    and state.probe(:fulmar).can_finish(rest_of(plans.fulmar, step))
+}
+
 proof fn next_move_is_allowed(probe: Probe, course: [Move], step: Size) {
   require probe.can_finish(rest_of(course, step))
 
-  claim probe.refusal(course.get(step) else :wait) is none
-    and probe.after(course.get(step) else :wait).can_finish(rest_of(course, step + 1))
+  claim probe.refusal(move_at(course, step)) is none
+    and probe.after(move_at(course, step)).can_finish(rest_of(course, step + 1))
 
   orbit.rest_can_be_finished(probe, rest_of(course, step))
 }
 
-// Every state from this one to the end of the game, if the probes fly these courses.
-pub fn future(start: Game, courses: Courses) -> List<Game> {
-  proved require can_all_finish(start, courses)
+// Every state from this one to the end of the game, if the player makes these moves and then
+// coasts, and the rivals keep to their plans.
+pub fn future(start: Game, moves: [Move], plans: Plans) -> List<Game> {
+  proved require can_all_finish(start, moves, plans)
 
   claim result.size > 0 and result[0] == start and result[result.size - 1].is_over()
   claim every k in 0..result.size { result[k].turn == start.turn + k }
   claim result[result.size - 1].record.firsts.starts_with(start.record.firsts)
   claim every k in 0..result.size - 1 {
-    result[k].allows(orders_at(courses, k))
-      and result[k + 1] == result[k].next(orders_at(courses, k))
+    result[k].allows(plans.orders(k, move_at(moves, k)))
+      and result[k + 1] == result[k].next(plans.orders(k, move_at(moves, k)))
   }
 
   var states: List<Game> = [start]
   while not states[states.size - 1].is_over() {
-    invariant states.size > 0 and every i in 0..team_count {
-      states[states.size - 1].probes[i].can_finish(rest_of(courses[i], states.size - 1))
-    }
+    invariant states.size > 0
+      and can_all_finish_from(states[states.size - 1], moves, plans, states.size - 1)
 
     step = states.size - 1
-    proof next_move_is_allowed(states[step].probes[0], courses[0], step)
-    proof next_move_is_allowed(states[step].probes[1], courses[1], step)
-    proof next_move_is_allowed(states[step].probes[2], courses[2], step)
-    states.push(states[step].next(orders_at(courses, step)))
+    proof next_move_is_allowed(states[step].probe(:petrel), moves, step)
+    proof next_move_is_allowed(states[step].probe(:skua), plans.skua, step)
+    proof next_move_is_allowed(states[step].probe(:fulmar), plans.fulmar, step)
+    states.push(states[step].next(plans.orders(step, move_at(moves, step))))
   }
 
   states
 }
 
-// The firsts that are still to come if the probes fly these courses, in the order that they're
-// told.
-pub fn firsts(start: Game, courses: Courses) -> List<First> {
-  proved require can_all_finish(start, courses)
+// The firsts that are still to come in that future, in the order that they're told.
+pub fn firsts(start: Game, moves: [Move], plans: Plans) -> List<First> {
+  proved require can_all_finish(start, moves, plans)
 
   claim every first in result { not start.record.is_credited(first.sample.discovery) }
-  claim every first: First { result.has(first) == foretells(start, courses, first) }
+  claim every first: First { result.has(first) == foretells(start, moves, plans, first) }
 
-  states = future(start, courses)
+  states = future(start, moves, plans)
   states[states.size - 1].record.firsts
     .filter(first => first.reported > start.turn)
     .sorted_by(first => (first.reported, Int(first.sample.team)))
 }
 
-// This first is still to come, and the future of these courses has it.
-pub spec fn foretells(start: Game, courses: Courses, first: First) -> Bool {
-  can_all_finish(start, courses)
+// This first is still to come, and the future of these moves and plans has it.
+pub spec fn foretells(start: Game, moves: [Move], plans: Plans, first: First) -> Bool {
+  can_all_finish(start, moves, plans)
     and first.reported > start.turn
-    and future(start, courses).last() is some(end)
+    and future(start, moves, plans).last() is some(end)
     and end.record.firsts.has(first)
 }
 
@@ -91,7 +83,7 @@ pub spec fn foretells(start: Game, courses: Courses, first: First) -> Bool {
 pub fn outlook(start: Game, moves: [Move]) -> List<Game> {
   proved require start.probe(:petrel).can_finish(moves)
 
-  future(start, [moves, [], []])
+  future(start, moves, no_plans)
 }
 
 // Plays this many turns in which the player makes these moves and nobody changes orbit otherwise.
@@ -129,16 +121,16 @@ pub fn lines(start: Game, moves: [Move]) -> List<Text> {
 }
 
 // This one is less sure, since a rival may change its plan.
-pub fn planned_lines(start: Game, courses: Courses) -> List<Text> {
-  proved require can_all_finish(start, courses)
+pub fn planned_lines(start: Game, moves: [Move], plans: Plans) -> List<Text> {
+  proved require can_all_finish(start, moves, plans)
 
-  heading = if changes_orbit(courses[0]) {
+  heading = if changes_orbit(moves) {
     "If you fly that and they keep to their plans"
   } else {
     "If you coast and they keep to their plans"
   }
 
-  timetable(heading, future(start, courses))
+  timetable(heading, future(start, moves, plans))
 }
 
 fn changes_orbit(moves: [Move]) -> Bool { orbit.fuel_for(moves) > 0 }

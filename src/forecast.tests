@@ -1,4 +1,5 @@
 import ./fixtures { all_wait, alone, bystander, coast, eruption, play, probe_at, silica_race }
+import ./game { Orders }
 import ./orbit { Place }
 
 test "the forecast shows who would win a race, and how a burn would change that" {
@@ -59,12 +60,13 @@ test "the firsts to come are in the order that they're told, which isn't always 
   var reordered = 0
   for seed in 0..300 {
     (start, courses) = fixtures.crowded(seed)
-    states = future(start, courses)
+    (moves, plans) = (courses[0], fixtures.plans_in(courses))
+    states = future(start, moves, plans)
     told = states[1..].flat_map(state => news.events(state).filter_map(event => {
       if event is :first(team, discovery, _) { some((state.turn, team, discovery)) } else { none }
     }))
 
-    coming = firsts(start, courses)
+    coming = firsts(start, moves, plans)
     expect coming.map(first => (first.reported, first.sample.team, first.sample.discovery)) == told
     if not states[states.size - 1].record.firsts.ends_with(coming) { reordered += 1 }
   }

@@ -1,5 +1,7 @@
-import ./fixtures { alone, coast, crowded, eruption, fly, probe_at, without_rivals }
-import ./forecast { Courses }
+import ./fixtures {
+  Courses, alone, coast, crowded, eruption, fly, orders_at, plans_in, probe_at, without_rivals,
+}
+import ./forecast
 import ./orbit { Fuel }
 
 fn search_all(start: Game, turns: Size) -> List<Flight> {
@@ -96,7 +98,8 @@ test "in mid-game, a flight's reports are the races that the game then gives it"
   var from_cargo = 0, lost = 0, won_by_sample = 0, tied = 0
   for seed in 0..600 {
     (start, courses) = crowded(seed)
-    end = forecast.future(start, courses).last() else panic("a future is never empty")
+    end = forecast.future(start, courses[0], plans_in(courses)).last()
+      else panic("a future is never empty")
     for team in Team.all {
       mission = against(start, team, courses)
       reports = mission.follow(start, courses[Int(team)]).reports
@@ -139,7 +142,7 @@ fn try_racing(
   }
 
   if state.turn == start.turn + 7 { return }
-  var orders = forecast.orders_at(courses, state.turn - start.turn)
+  var orders = orders_at(courses, state.turn - start.turn)
   for move in Move.all {
     orders[Int(Team.skua)] = move
     if state.allows(orders) {

@@ -1,9 +1,9 @@
 // Searches the player's ways to collect and report some discoveries, against the rivals' plans.
 // search.stet says how this differs from the other two searches.
-import ./forecast { Courses }
 import ./game { Game }
 import ./navigator { Flight, Mission }
 import ./orbit { Place, Probe }
+import ./plans { Plans }
 import ./plume { Discovery, last_turn }
 import ./record { Team }
 import ./search { Winners }
@@ -13,8 +13,8 @@ data Racer { flight: Flight, state: Game }
 
 // Flights whose last move completes the reports of all these discoveries. For any that's left out,
 // one that's here costs no more, wins as many of the races and is as quick.
-pub fn flights(start: Game, plans: Courses, wanted: [Discovery]) -> List<Flight> {
-  proved require forecast.can_all_finish(start, plans)
+pub fn flights(start: Game, plans: Plans, wanted: [Discovery]) -> List<Flight> {
+  proved require plans.can_be_finished(start)
   proved require every discovery in wanted { not start.record.is_credited(discovery) }
 
   claim every flight in result { start.probe(:petrel).can_finish(flight.moves) }
@@ -42,8 +42,7 @@ pub fn flights(start: Game, plans: Courses, wanted: [Discovery]) -> List<Flight>
     // A dead heat is settled as its samples are collected. After the last one that there could be,
     // the other discoveries make no difference, and the search stays small by ignoring them.
     relevant: [Discovery] = if start.turn + step + 1 < settled { Discovery.all } else { wanted }
-    frontier =
-      drop_outdone(race_every_move(mission, frontier, forecast.orders_at(plans, step)), relevant)
+    frontier = drop_outdone(race_every_move(mission, frontier, plans, step), relevant)
     finished = frontier.filter(racer => mission.is_accomplished(racer.flight))
     found.append(finished.map(racer => racer.flight))
   }
@@ -53,12 +52,12 @@ pub fn flights(start: Game, plans: Courses, wanted: [Discovery]) -> List<Flight>
 
 // The last turn on which a rival would collect one of these discoveries and go on to report it,
 // if nobody beat it to that. It's 0 if there's none.
-fn last_rival_sample(start: Game, plans: Courses, wanted: [Discovery]) -> Int {
-  proved require forecast.can_all_finish(start, plans)
+fn last_rival_sample(start: Game, plans: Plans, wanted: [Discovery]) -> Int {
+  proved require plans.can_be_finished(start)
 
   var latest = 0
   for team in record.rivals {
-    for report in navigator.planned_reports(start, team, plans[Int(team)]) {
+    for report in navigator.planned_reports(start, team, plans.of(team)) {
       if wanted.has(report.sample.discovery) { latest = max(latest, report.sample.turn) }
     }
   }
@@ -67,7 +66,7 @@ fn last_rival_sample(start: Game, plans: Courses, wanted: [Discovery]) -> Int {
 }
 
 // Each racer with each move that the player could add, while the rivals make their planned ones.
-fn race_every_move(mission: Mission, racers: [Racer], planned: game.Orders) -> List<Racer> {
+fn race_every_move(mission: Mission, racers: [Racer], plans: Plans, step: Size) -> List<Racer> {
   proved require every racer in racers { racer.flight.turn < last_turn }
 
   claim every next in result {
@@ -92,7 +91,7 @@ fn race_every_move(mission: Mission, racers: [Racer], planned: game.Orders) -> L
   var longer = List<Racer>()
   for racer in racers {
     for flight in take mission.continuations([racer.flight]) {
-      orders: game.Orders = [flight.moves[flight.moves.size - 1], planned[1], planned[2]]
+      orders = plans.orders(step, flight.moves[flight.moves.size - 1])
 
       // A flight that's beaten can outlast the game.
       state = if racer.state.allows(orders) { racer.state.next(orders) } else { racer.state }

@@ -10,7 +10,9 @@ pub table Team | title: Str | mark: Str {
   fulmar       | "Fulmar"   | "F"
 }
 
-pub const rivals: [Team; 2] = [:skua, :fulmar]
+pub type Rival = Team where it != :petrel
+
+pub const rivals: [Rival; 2] = [:skua, :fulmar]
 
 pub data Sample { team: Team, discovery: Discovery, turn: Turn }
 pub data First { sample: Sample, reported: Turn }

@@ -1,10 +1,11 @@
 // The player's flight computer: what each amount of fuel can buy.
 import ./command
-import ./forecast { Courses }
+import ./forecast
 import ./game { Game }
 import ./navigator { Flight }
 import ./news
 import ./orbit { Move, fuel_for }
+import ./plans { Plans }
 import ./plume { Discovery }
 import ./races
 import ./tables
@@ -14,8 +15,8 @@ data Route { flight: Flight, wins: Int }
 
 // The routes that are worth their fuel, from the cheapest. Compared with each one before it, a
 // route is quicker or wins more.
-fn choices(state: Game, plans: Courses, wanted: [Discovery]) -> List<Route> {
-  proved require forecast.can_all_finish(state, plans)
+fn choices(state: Game, plans: Plans, wanted: [Discovery]) -> List<Route> {
+  proved require plans.can_be_finished(state)
   proved require every discovery in wanted { not state.record.is_credited(discovery) }
 
   // The player is never offered a route that would be refused.
@@ -36,8 +37,8 @@ fn choices(state: Game, plans: Courses, wanted: [Discovery]) -> List<Route> {
 }
 
 // The moves of the top row that `lines` would mark "first" for this discovery alone.
-pub fn cheapest_win(state: Game, plans: Courses, discovery: Discovery) -> List<Move>? {
-  proved require forecast.can_all_finish(state, plans) and not state.record.is_credited(discovery)
+pub fn cheapest_win(state: Game, plans: Plans, discovery: Discovery) -> List<Move>? {
+  proved require plans.can_be_finished(state) and not state.record.is_credited(discovery)
 
   claim if result is some(moves) { state.probe(:petrel).can_finish(moves) }
 
@@ -45,10 +46,10 @@ pub fn cheapest_win(state: Game, plans: Courses, discovery: Discovery) -> List<M
   route.flight.moves
 }
 
-fn count_wins(state: Game, plans: Courses, moves: [Move], wanted: [Discovery]) -> Int {
-  proved require forecast.can_all_finish(state, plans) and state.probe(:petrel).can_finish(moves)
+fn count_wins(state: Game, plans: Plans, moves: [Move], wanted: [Discovery]) -> Int {
+  proved require forecast.can_all_finish(state, moves, plans)
 
-  states = forecast.future(state, [moves, plans[1], plans[2]])
+  states = forecast.future(state, moves, plans)
   states[states.size - 1].record.firsts.count(
     first => first.sample.team == :petrel and wanted.has(first.sample.discovery)
   )
@@ -58,8 +59,8 @@ fn prospect(wins: Int, races: Int) -> Text {
   if wins == races { "first" } else if wins == 0 { "beaten" } else { "{wins} of {races}" }
 }
 
-pub fn lines(state: Game, plans: Courses, wanted: [Discovery]) -> List<Text> {
-  proved require forecast.can_all_finish(state, plans)
+pub fn lines(state: Game, plans: Plans, wanted: [Discovery]) -> List<Text> {
+  proved require plans.can_be_finished(state)
 
   if wanted.first_where(discovery => state.record.is_credited(discovery)) is some(gone) {
     return ["Too late: {gone.name} has been reported."]

@@ -1,8 +1,9 @@
 import random
 import ./contest { Contest }
-import ./fixtures { alone, bystander, coast, eruption, fly, no_plans, probe_at, without_rivals }
+import ./fixtures { alone, bystander, coast, eruption, fly, probe_at, without_rivals }
 import ./navigator { Mission }
 import ./orbit { Fuel, Probe }
+import ./plans { no_plans }
 import ./plume { Eruption, Side, last_turn }
 import ./printed { RouteRow, moves_in, route_rows }
 import ./record { First, Sample }
@@ -52,7 +53,7 @@ test "a route says whether it would beat the rivals' plans" {
     "     2        5       8  first   wait 5 down wait up",
   ]
 
-  dash: Courses = [[], [:down, :wait, :up], []]
+  dash = Plans { skua: [:down, :wait, :up], fulmar: [] }
   expect lines(coast(start, 5), dash, [:silica, :salt]).last()
     == "     2     5, 5    8, 8  1 of 2  down wait up"
 }
@@ -136,7 +137,7 @@ fn Errand.after(self, move: Move, turn: Int, moon: Int, eruptions: [Eruption]) -
 
 // Plays every sequence of the player's moves in the real game, and lists how each one that reports
 // all of these discoveries ends. Two games are merged only if they're exactly the same.
-fn every_outcome(start: Game, plans: Courses, wanted: [Discovery]) -> List<Outcome> {
+fn every_outcome(start: Game, plans: Plans, wanted: [Discovery]) -> List<Outcome> {
   eruptions = start.eruptions.filter(eruption => wanted.has(eruption.discovery))
   on_board = start.record.cargo(:petrel)
     .filter(sample => wanted.has(sample.discovery))
@@ -147,12 +148,12 @@ fn every_outcome(start: Game, plans: Courses, wanted: [Discovery]) -> List<Outco
   for step in 0..last_turn - start.turn {
     var following = List<(Errand, Game)>(), seen = Set<(Errand, List<Sample>, List<First>)>()
     (turn, moon) = (start.turn + step + 1, (start.moon + 3 * (step + 1)) % 24)
-    orders = forecast.orders_at(plans, step)
+    (skua, fulmar) = (plans.skua.get(step) else :wait, plans.fulmar.get(step) else :wait)
     for (before, state) in games {
       for move in Move.all {
         if before.probe.refusal(move) is not none { continue }
         errand = before.after(move, turn, moon, eruptions) else continue
-        next = fixtures.play(state, [[move, orders[1], orders[2]]])
+        next = fixtures.play(state, [[move, skua, fulmar]])
         key = (errand, next.record.samples, next.record.firsts)
         if errand.sent == wanted.size {
           outcomes.push_unique(Outcome {
@@ -176,14 +177,14 @@ fn every_outcome(start: Game, plans: Courses, wanted: [Discovery]) -> List<Outco
   outcomes
 }
 
-fn unbeaten_outcomes(start: Game, plans: Courses, wanted: [Discovery]) -> List<Outcome> {
+fn unbeaten_outcomes(start: Game, plans: Plans, wanted: [Discovery]) -> List<Outcome> {
   outcomes = every_outcome(start, plans, wanted)
   outcomes
     .filter(outcome => outcomes.all(other => other == outcome or not other.is_as_good_as(outcome)))
     .sorted_by(outcome => (outcome.fuel, -outcome.wins))
 }
 
-fn offered_outcomes(start: Game, plans: Courses, wanted: [Discovery]) -> List<Outcome> {
+fn offered_outcomes(start: Game, plans: Plans, wanted: [Discovery]) -> List<Outcome> {
   choices(start, plans, wanted).map(route => Outcome {
     fuel: fuel_for(route.flight.moves),
     wins: route.wins,
@@ -220,7 +221,7 @@ test "with one sample on board and another to collect, no way is better than the
 // The end of a game, with dead heats in store for its last two discoveries. Each rival plans to
 // report one or both of them, from a place that Petrel may share. Three others erupt before those,
 // so the points that settle the dead heats depend on the way that Petrel goes.
-fn neck_and_neck(seed: Int) -> (Game, Courses) {
+fn neck_and_neck(seed: Int) -> (Game, Plans) {
   var rng = random.new(seed), eruptions = List<Eruption>()
   for index, discovery in Discovery.all[rng.below(6)..][..5] {
     from = if index < 3 { rng.between(27, 30) } else { rng.between(37, 40) }
@@ -235,13 +236,13 @@ fn neck_and_neck(seed: Int) -> (Game, Courses) {
   for team in record.rivals {
     goals = [eruptions[3..4], eruptions[4..], eruptions[3..]][rng.below(3)]
     options = Mission { team, eruptions: goals }.search(start, last_turn).first_items(3)
-    if rng.choice(options) is some(flight) { plans[Int(team)] = flight.moves }
+    if rng.choice(options) is some(flight) { plans.of(team) = flight.moves }
   }
 
   // In some games the race is already under way, with samples on board.
   for _ in 0..rng.below(4) {
-    start = fixtures.play(start, [forecast.orders_at(plans, 0)])
-    for edit plan in plans { plan.remove_range(0, min(1, plan.size)) }
+    start = fixtures.play(start, [plans.orders(0, :wait)])
+    plans = plans.rest()
   }
 
   (start, plans)
@@ -265,9 +266,9 @@ test "against rivals, the routes are the best of every legal flight, dead heats 
 }
 
 // Types a row's moves, and plays on to the end of the game.
-fn fly_row(start: Game, plans: Courses, row: RouteRow) -> Game {
+fn fly_row(start: Game, plans: Plans, row: RouteRow) -> Game {
   moves = moves_in(row.moves)
-  forecast.future(start, [moves, plans[1], plans[2]]).last() else panic("a future is never empty")
+  forecast.future(start, moves, plans).last() else panic("a future is never empty")
 }
 
 test "typing a route burns its fuel, and brings each named discovery on its stated turns" {
@@ -295,12 +296,12 @@ test "typing a route burns its fuel, and brings each named discovery on its stat
 // The least fuel that wins one of the game's discoveries, two of them and so on, among flights that
 // collect and report them all. It tries every sequence of moves in two copies of the real game: one
 // where the rivals fly their plans, and one without them, which tells when a flight is complete.
-fn least_fuel_by_wins(start: Game, plans: Courses) -> Map<Int, Int> {
+fn least_fuel_by_wins(start: Game, plans: Plans) -> Map<Int, Int> {
   empty = without_rivals(start)
   var least = Map<Int, Int>(), pairs: List<(Game, Game)> = [(empty, start)]
   for step in 0..last_turn {
     var following = List<(Game, Game)>(), seen = Set<(Probe, List<Sample>, List<First>)>()
-    orders = forecast.orders_at(plans, step)
+    (skua, fulmar) = (plans.skua.get(step) else :wait, plans.fulmar.get(step) else :wait)
     for (unopposed, raced) in pairs {
       for move in Move.all {
         if not unopposed.allows([move, :wait, :wait]) { continue }
@@ -309,7 +310,7 @@ fn least_fuel_by_wins(start: Game, plans: Courses) -> Map<Int, Int> {
         if seen.has(key) or has_missed_an_eruption(next) { continue }
         seen.add(key)
 
-        after = fixtures.play(raced, [[move, orders[1], orders[2]]])
+        after = fixtures.play(raced, [[move, skua, fulmar]])
         if next.is_over() and next.record.firsts.size == start.eruptions.size {
           wins = after.record.firsts.count(first => first.sample.team == :petrel)
           note_fuel(edit least, wins, start.probe(:petrel).fuel - next.probe(:petrel).fuel)

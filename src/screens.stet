@@ -1,10 +1,11 @@
 // The screens that the player sees, put together from the board, the tables and the forecasts.
 import ./board
 import ./command
-import ./forecast { Courses }
+import ./forecast
 import ./game { Game }
 import ./help
 import ./orbit { Move }
+import ./plans { Plans }
 import ./plume { last_turn }
 import ./record { Team }
 import ./tables
@@ -31,11 +32,11 @@ pub fn overview(state: Game) -> List<Text> {
 }
 
 // The rivals' plans, and the encounters ahead if the player makes these moves against them.
-pub fn intentions(state: Game, plans: Courses, moves: [Move]) -> List<Text> {
-  proved require forecast.can_all_finish(state, plans) and state.probe(:petrel).can_finish(moves)
+pub fn intentions(state: Game, plans: Plans, moves: [Move]) -> List<Text> {
+  proved require forecast.can_all_finish(state, moves, plans)
 
-  told = record.rivals.map(team => intention(team, plans[Int(team)]))
-  told + [""] + forecast.planned_lines(state, [moves, plans[1], plans[2]])
+  told = record.rivals.map(team => intention(team, plans.of(team)))
+  told + [""] + forecast.planned_lines(state, moves, plans)
 }
 
 fn intention(team: Team, plan: [Move]) -> Text {

@@ -114,9 +114,9 @@ spec fn is_threat(before: Contest, after: Contest, unflown: [Move], first: First
 
   unflown.size > 0
     and first.sample.team != :petrel
-    and forecast.foretells(after.state, [unflown[1..], after.plans[1], after.plans[2]], first)
+    and forecast.foretells(after.state, unflown[1..], after.plans, first)
     and any was: First {
-      forecast.foretells(before.state, [unflown, before.plans[1], before.plans[2]], was)
+      forecast.foretells(before.state, unflown, before.plans, was)
         and was.sample.team == :petrel
         and was.sample.discovery == first.sample.discovery
         and (was.reported <= before.state.turn + unflown.size
@@ -128,7 +128,7 @@ spec fn is_threat(before: Contest, after: Contest, unflown: [Move], first: First
 fn expected_firsts(contest: Contest, moves: [Move]) -> List<First> {
   proved require contest.state.probe(:petrel).can_finish(moves)
 
-  forecast.firsts(contest.state, [moves, contest.plans[1], contest.plans[2]])
+  forecast.firsts(contest.state, moves, contest.plans)
 }
 
 // Tells of a rival's planned first, and how it could still be beaten.
