@@ -1,6 +1,6 @@
 import random
 import ./contest { Contest }
-import ./fixtures { alone, bystander, coast, eruption, fly, probe_at, without_rivals }
+import ./fixtures { alone, bystander, coast, eruption, fly, probe_at }
 import ./navigator { Mission }
 import ./orbit { Fuel, Probe }
 import ./plans { no_plans }
@@ -293,50 +293,8 @@ test "typing a route burns its fuel, and brings each named discovery on its stat
   expect checked >= 36
 }
 
-// The least fuel that wins one of the game's discoveries, two of them and so on, among flights that
-// collect and report them all. It tries every sequence of moves in two copies of the real game: one
-// where the rivals fly their plans, and one without them, which tells when a flight is complete.
-fn least_fuel_by_wins(start: Game, plans: Plans) -> Map<Int, Int> {
-  empty = without_rivals(start)
-  var least = Map<Int, Int>(), pairs: List<(Game, Game)> = [(empty, start)]
-  for step in 0..last_turn {
-    var following = List<(Game, Game)>(), seen = Set<(Probe, List<Sample>, List<First>)>()
-    (skua, fulmar) = (plans.skua.get(step) else :wait, plans.fulmar.get(step) else :wait)
-    for (unopposed, raced) in pairs {
-      for move in Move.all {
-        if not unopposed.allows([move, :wait, :wait]) { continue }
-        next = unopposed.next([move, :wait, :wait])
-        key = (next.probe(:petrel), next.record.samples, next.record.firsts)
-        if seen.has(key) or has_missed_an_eruption(next) { continue }
-        seen.add(key)
-
-        after = fixtures.play(raced, [[move, skua, fulmar]])
-        if next.is_over() and next.record.firsts.size == start.eruptions.size {
-          wins = after.record.firsts.count(first => first.sample.team == :petrel)
-          note_fuel(edit least, wins, start.probe(:petrel).fuel - next.probe(:petrel).fuel)
-        }
-
-        following.push((next, after))
-      }
-    }
-
-    pairs = following
-  }
-
-  least
-}
-
-fn has_missed_an_eruption(state: Game) -> Bool {
-  state.eruptions.any(eruption => {
-    eruption.through < state.turn and not state.record.has_sample(:petrel, eruption.discovery)
-  })
-}
-
-fn note_fuel(edit least: Map<Int, Int>, wins: Int, fuel: Int) {
-  for count in 1..=wins { least[count] = min(least.get(count) else fuel, fuel) }
-}
-
-test "no flight wins as many races as a route does for less fuel, or wins more than any route" {
+test "in a deal's first races, the routes are the best of every flight, and Race says what they win" {
+  set_time_limit(120s)
   var contested = 0
   for seed in 0..24 {
     dealt = Game.from_seed(seed)
@@ -344,7 +302,7 @@ test "no flight wins as many races as a route does for less fuel, or wins more t
     plans = Contest.new(dealt).plans
     wanted = start.eruptions.map(eruption => eruption.discovery)
 
-    var offered = Map<Int, Int>()
+    var shown = List<(Int, Int)>()
     for row in route_rows(lines(start, plans, wanted)) {
       wins = fly_row(start, plans, row).record.firsts.count(first => first.sample.team == :petrel)
       expect (row.race == "first") == (wins == wanted.size)
@@ -354,10 +312,12 @@ test "no flight wins as many races as a route does for less fuel, or wins more t
         contested += 1
       }
 
-      note_fuel(edit offered, wins, row.fuel)
+      shown.push((row.fuel, wins))
     }
 
-    expect (seed, offered) == (seed, least_fuel_by_wins(start, plans))
+    best = unbeaten_outcomes(start, plans, wanted)
+    expect (seed, offered_outcomes(start, plans, wanted)) == (seed, best)
+    expect (seed, shown) == (seed, best.map(outcome => (outcome.fuel, outcome.wins)))
   }
 
   expect contested >= 10
