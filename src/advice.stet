@@ -20,7 +20,8 @@ pub fn Row.fuel(self) -> Int { fuel_for(@moves) }
 fn Row.points(self) -> Int { @firsts.sum(first => first.sample.discovery.points) }
 
 // The player can fly the row, in at most 24 turns that the game still has. Its firsts are just
-// those that the future shown by `plans` gives Petrel by its last move.
+// those that the future shown by `plans` gives Petrel by its last move. The horizon and the last
+// turn are written out again, so that a slip in either constant is caught.
 spec fn Row.is_true(self, state: Game, plans: Plans) -> Bool {
   state.probe(:petrel).can_finish(@moves)
     and @moves.size <= min(24, 48 - state.turn)

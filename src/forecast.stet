@@ -80,7 +80,7 @@ pub spec fn foretells(start: Game, moves: [Move], plans: Plans, first: First) ->
 }
 
 // The future if the player makes these moves, and nobody changes orbit otherwise.
-pub fn outlook(start: Game, moves: [Move]) -> List<Game> {
+fn outlook(start: Game, moves: [Move]) -> List<Game> {
   proved require start.probe(:petrel).can_finish(moves)
 
   future(start, moves, no_plans)

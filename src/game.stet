@@ -69,7 +69,10 @@ pub fn Game.next(self, orders: Orders) -> Game {
   require @allows(orders)
   proved require @allows(orders)
 
+  // The moon's speed and the number of sectors are written out again, so that a slip in either
+  // constant is caught.
   claim result.turn == @turn + 1 and result.moon == (@moon + 3) % 24
+
   claim result.eruptions == @eruptions
 
   // Only a probe's own move affects its place and its fuel.
@@ -205,4 +208,4 @@ pub spec fn Game.is_behind(self, team: Team, other: Team) -> Bool {
   gap > 0 or (gap == 0 and @probes[Int(other)].fuel > @probes[Int(team)].fuel)
 }
 
-pub fn Game.standing(self, team: Team) -> (Int, Int) { (@record.points(team), @probe(team).fuel) }
+fn Game.standing(self, team: Team) -> (Int, Int) { (@record.points(team), @probe(team).fuel) }

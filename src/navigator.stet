@@ -44,7 +44,7 @@ pub data Flight {
 pub spec fn Flight.came_from(self, start: Probe) -> Bool { start.leads_to(@moves, @probe) }
 
 // Whether this report would come before every competing one. A dead heat counts as a loss.
-pub fn would_score(report: First, competition: [First]) -> Bool {
+fn would_score(report: First, competition: [First]) -> Bool {
   competition.all(other => {
     other.sample.discovery != report.sample.discovery or report.timing() < other.timing()
   })
@@ -72,7 +72,10 @@ fn Mission.advance(self, take flight: Flight, move: Move) -> Flight {
     if (old flight).came_from(start) { result.came_from(start) }
   }
 
+  // The moon's speed and the number of sectors are written out again, so that a slip in either
+  // constant is caught.
   claim result.turn == (old flight).turn + 1 and result.moon == ((old flight).moon + 3) % 24
+
   claim @reports_follow(old flight, result) and @cargo_follows(old flight, result)
 
   var next = flight

@@ -32,7 +32,7 @@ fn Session.undo(edit self) -> List<Text> {
 }
 
 // Flying a turn and taking it back leaves no trace, except that no moves are held. If the turn
-// isn't taken back, nothing changes.
+// isn't taken back, nothing changes. It's here only to be proved, and the game never calls it.
 pub fn undo_leaves_no_trace(start: Session, move: Move) -> Bool {
   require not start.is_finished() and start.refusal([move]) is none
 
