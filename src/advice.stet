@@ -128,10 +128,10 @@ fn play_every_move(playouts: [Playout], plans: Plans, step: Size) -> List<Playou
     }
   }
 
+  options = Move.all.map(move => plans.orders(step, move))
   var longer = List<Playout>()
   for playout in playouts {
-    for move in Move.all {
-      orders = plans.orders(step, move)
+    for orders in options {
       if playout.state.allows(orders) { longer.push(playout.next(orders)) }
     }
   }
