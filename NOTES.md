@@ -1,12 +1,12 @@
 # Notes
 
 ## Rules that must always hold
-1. **Fuel.** No probe's fuel ever rises, even by `undo`, or falls below zero. A change of orbit costs
-   one, and coasting is free.
+1. **Fuel.** No probe's fuel ever rises, even by `undo`, or falls below zero. A change of orbit
+   costs one, and coasting is free.
 2. **Orbits.** An inner orbit is always faster than an outer one.
-3. **Credits.** Each discovery is credited once, to the first probe that collects it and then reaches
-   the window, even if another sampled it earlier. A credit is never taken back, and a team's points
-   are just those of its own firsts.
+3. **Credits.** Each discovery is credited once, to the first probe that collects it and then
+   reaches the window, even if another sampled it earlier. A credit is never taken back, and a
+   team's points are just those of its own firsts.
 4. **Forecasts.** A forecast encounter happens on exactly the stated turn, unless somebody changes
    orbit.
 5. **Plans.** A rival never adopts a plan that it lacks the fuel to finish.
@@ -32,8 +32,6 @@
   collide.
 - A probe can carry any number of samples, and sends them all at the window. Unreported samples
   score nothing.
-- The game ends after turn 48, or once all ten discoveries are credited. Of teams with equal points,
-  the one with more fuel wins, or else they tie.
 
 ### The rivals
 - They can't see the moves that the player has typed ahead. They expect the cheapest report of

@@ -74,7 +74,7 @@ test "a slower route is offered if it wins a race that the quicker ones lose" {
   expect rows.filter(row => row.race == "first").map(row => row.fuel).first() == 4
 }
 
-test "the routes in the README are the ones that are offered" {
+test "at the start of a deal, each dearer route is quicker than the one above it" {
   start = Game.from_seed(7)
   expect lines(start, Contest.new(start).plans, [:ammonia])[2..] == [
     "     2        7      13  first  down wait 5 up wait 6",
@@ -293,7 +293,7 @@ test "typing a route burns its fuel, and brings each named discovery on its stat
   expect checked >= 36
 }
 
-test "in a deal's first races, the routes are the best of every flight, and Race says what they win" {
+test "in a deal's first races, the routes are the best there are, and Race says what they win" {
   set_time_limit(120s)
   var contested = 0
   for seed in 0..24 {

@@ -315,16 +315,36 @@ test "plans, given a row's moves, shows just that row's firsts and points by its
   expect checked >= 24
 }
 
-test "following the first row of advice wins a first, with no warning" {
+test "the README's first flight wins a first with no warning, and so does its route" {
   var session = Session.new(Game.from_seed(7))
-  expect session.respond("advise")[1..3]
-    == ["  2 fuel, +3 by turn 11: silica", "    wait 2 down wait 7 up"]
+  expect session.respond("advise")[..3] == [
+    "Advice up to turn 24, if the rivals keep to their plans",
+    "  2 fuel, +3 by turn 11: silica",
+    "    wait 2 down wait 7 up",
+  ]
 
   told = session.respond("follow 2")
-  expect told[0] == "Flying: wait 2 down wait 7 up" and alerts(told).is_empty()
-  expect told.has("  Turn 9: Petrel crosses the inner plume and collects silica.")
-  expect told.has("  Turn 11: Petrel is FIRST to report silica (+3).")
+  expect told
+    == [
+      "Flying: wait 2 down wait 7 up",
+      "  Turn 1: Skua drops to track 2.",
+      "  Turn 6: Skua climbs to track 3.",
+      "  Turn 6: Skua crosses the outer plume and collects ammonia.",
+      "  Turn 9: Petrel crosses the inner plume and collects silica.",
+      "  Turn 10: Skua drops to track 2.",
+      "  Turn 11: Petrel crosses the outer plume and collects nothing new.",
+      "  Turn 11: Petrel is FIRST to report silica (+3).",
+    ] + session.respond("board")
   expect told.has("  Petrel (you)       3     6  -")
+
+  expect session.respond("route soda") == [
+    "Routes to soda, if the rivals keep to their plans",
+    "  Fuel  Collect  Report  Race   Moves to type",
+    "     2       13      18  first  wait down wait 4 up",
+    "     4       13      17  first  wait down down wait up up",
+  ]
+  flown = session.respond("wait down wait 4 up")
+  expect alerts(flown).is_empty() and firsts_of(flown, :petrel) == [(18, "soda", 2)]
 }
 
 test "follow changes nothing unless it's given the fuel of a row" {
