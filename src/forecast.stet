@@ -45,6 +45,7 @@ pub fn future(start: Game, moves: [Move], plans: Plans) -> List<Game> {
 
   var states: List<Game> = [start]
   while not states[states.size - 1].is_over() {
+    // This is why no move is ever refused: each probe can still make all that it has left.
     invariant states.size > 0
       and can_all_finish_from(states[states.size - 1], moves, plans, states.size - 1)
 
