@@ -1,5 +1,4 @@
 // Small games for the other modules' tests.
-import arrays
 import random
 import ./game { Game, Orders }
 import ./orbit { Fuel, Move, Place, Probe, Sector, Track }
@@ -61,7 +60,7 @@ pub fn fly(start: Game, moves: [Move]) -> Game {
 pub type Courses = [List<Move>; 3]
 
 pub fn orders_at(all: Courses, step: Size) -> Orders {
-  arrays.map(all, course => move_at(course, step))
+  [move_at(all[0], step), move_at(all[1], step), move_at(all[2], step)]
 }
 
 pub fn plans_in(all: Courses) -> Plans { Plans { skua: all[1], fulmar: all[2] } }
